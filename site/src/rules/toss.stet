@@ -37,6 +37,17 @@ pub fn Toss.air_time(self) -> Int {
 // How many pixels the water rises. As with any throw, that goes by the square of its time.
 pub fn Toss.height(self) -> Int { @free_flight() * @free_flight() / 124 }
 
+// The weakest toss that stays up for this many ticks, or the strongest if none does.
+pub fn weakest_toss(ticks: Int) -> Toss {
+  claim result.air_time() >= ticks or result.power == full_power
+  claim result.power == 1 or Toss { power: result.power - 1 }.air_time() < ticks
+
+  var power: Power = 1
+  while power < full_power and Toss { power }.air_time() < ticks { power += 1 }
+
+  Toss { power }
+}
+
 pub proof fn deeper_dips_buy_more_time(weaker: Toss, stronger: Toss) {
   require weaker.power < stronger.power
   claim weaker.air_time() < stronger.air_time()

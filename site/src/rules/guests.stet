@@ -1,0 +1,66 @@
+// Who comes to greet the kappa, in what order, and what answer each of them is owed.
+import ./kappa { Bend }
+import ./toss { Toss, weakest_toss }
+
+// `depth` is the bend that answers them, and `hold` is how many ticks it has to last in the first
+// round. `beat` is the tempo at which they count in their bow.
+pub table Guest | title: Str        | depth: Bend | hold: Int | beat: Int | bows: Int | worth: Int {
+  child         | "the child"       | 3           | 1         | 27        | 1         | 10
+  cook          | "the cook"        | 28          | 14        | 32        | 1         | 20
+  dancer        | "the dancer"      | 31          | 24        | 30        | 1         | 30
+  grandmother   | "the grandmother" | 31          | 20        | 34        | 2         | 30
+  fox           | "the fox"         | 28          | 10        | 27        | 1         | 20
+  monk          | "the monk"        | 34          | 36        | 50        | 1         | 40
+  wrestler      | "the wrestler"    | 37          | 42        | 38        | 1         | 50
+  mayor         | "the mayor"       | 40          | 96        | 40        | 1         | 100
+}
+
+pub const guests_per_round = 8
+pub const beats_per_signal = 3
+
+// These are the ticks that the rules allow a person to notice a signal, to press again after a dip,
+// and to see that a bow is done and rise from it.
+pub const time_to_notice = 30
+pub const time_to_press_again = 10
+const time_to_rise = 18
+
+pub fn round_of(number: Size) -> Size { number / guests_per_round }
+
+// The guest at this place in the line, counting from 0. Each round ends with the mayor, and strides
+// through the other seven by a different step. Seven is prime, so no stride misses anyone.
+pub fn guest_at(number: Size) -> Guest {
+  others = guests_per_round - 1
+  place = number % guests_per_round
+  if place == others { return :mayor }
+  stride = 1 + round_of(number) % (others - 1)
+  Guest.all[(round_of(number) + place * stride) % others]
+}
+
+// One bow that has to be answered. The guest signals for `warning` ticks, bows, and then waits
+// `patience` ticks for the kappa to reach `depth`, where he has to stay for `hold` ticks.
+pub data Bow { depth: Bend, hold: Int, warning: Int, patience: Int }
+
+// As the night goes on, the guests wait less, and the adults expect longer bows.
+pub fn bow_of(guest: Guest, round: Size) -> Bow {
+  formality = if guest == :child { 0 } else { 4 * min(round, 6) }
+  Bow {
+    depth: guest.depth,
+    hold: guest.hold + formality,
+    warning: guest.beat * beats_per_signal,
+    patience: patience_in(round),
+  }
+}
+
+table patience_in(round: Size) -> Int {
+  0    => 270
+  1    => 110
+  2    => 60
+  3    => 36
+  4    => 20
+  else => 10
+}
+
+// The lowest toss that leaves a person time to make this bow beneath it.
+pub fn Bow.toss_needed(self) -> Toss {
+  weakest_toss(time_to_press_again + @depth + @hold + time_to_rise)
+}
