@@ -1,0 +1,35 @@
+// A night at the festival. All that happens in it follows from the ticks on which the button is
+// held.
+import ./kappa { Kappa }
+import ./visit { Glance, Visit }
+import ./water { Water }
+
+pub type Night {
+  pub readonly now: Size,
+  pub readonly kappa: Kappa,
+  pub readonly water: Water,
+  pub readonly visit: Visit,
+}
+
+pub fn Night.new(first_guest: Size = 0) -> Night {
+  Night { now: 0, kappa: Kappa {}, water: Water(), visit: Visit { number: first_guest } }
+}
+
+pub fn Night.is_over(self) -> Bool { @water.is_dry() }
+
+pub fn Night.step(edit self, is_held: Bool) {
+  claim if old @is_over() { identical(self, old self) } else { @now == old @now + 1 }
+
+  if @is_over() { return }
+  @now += 1
+  if @kappa.step(is_held or @visit.stage == :apology) is some(toss) {
+    @water.throw(toss, @kappa.bend, @now)
+  }
+
+  @water.step(@kappa, @now)
+  @visit.step(Glance {
+    bend: @kappa.bend,
+    is_upright: @kappa.is_upright(),
+    is_water_down: @water.tossed.is_empty(),
+  })
+}

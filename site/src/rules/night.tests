@@ -1,0 +1,92 @@
+import ./playing { bowed_to_by, hold, rest, rest_until, toss_and_bow }
+
+const child = 0
+const cook = 1
+const grandmother = 3
+const mayor = 7
+
+test "a child needs only a nod" {
+  var night = bowed_to_by(child)
+  hold(edit night, 3)
+  expect night.visit.stage == :pleased
+  rest(edit night, 100)
+  expect night.water.in_dish == 60
+}
+
+test "a bow under a toss pleases the cook, and spills nothing" {
+  var night = bowed_to_by(cook)
+  toss_and_bow(edit night, 8)
+  expect night.visit.stage == :pleased
+  rest(edit night, 100)
+  expect night.water.in_dish == 60
+}
+
+test "a bow with no toss pleases the cook too, but pours six drops" {
+  var night = bowed_to_by(cook)
+  hold(edit night, 40)
+  expect night.visit.stage == :bowing
+  hold(edit night, 1)
+  expect night.visit.stage == :pleased
+  rest(edit night, 100)
+  expect night.water.on_ground == 6
+}
+
+test "the mayor needs a toss above the lanterns, however soon the bow follows it" {
+  dip = each(1..=24)
+  var night = bowed_to_by(mayor)
+  toss_and_bow(edit night, dip, gap: each(1..=10))
+  rest(edit night, 150)
+  expect (night.water.on_ground == 0) == (dip >= 18)
+}
+
+test "the grandmother bows twice, whether or not her first bow is answered" (is_answered: Bool) {
+  var night = bowed_to_by(grandmother)
+  if is_answered { toss_and_bow(edit night, 12) }
+  rest_until(edit night, :turning_back)
+  rest_until(edit night, :bowing)
+  expect night.visit.guest() == :grandmother and night.visit.bows_made == 2
+  toss_and_bow(edit night, 12)
+  rest_until(edit night, :signaling)
+  expect night.visit.guest() == :fox
+}
+
+test "a bow that's broken off has to start again" {
+  var night = bowed_to_by(cook)
+  hold(edit night, 35)
+  expect night.visit.answered_for == 8
+  rest(edit night, 2)
+  expect night.visit.stage == :bowing and night.visit.answered_for == 0
+}
+
+test "a guest who is out of patience still lets him finish a bow" {
+  var night = bowed_to_by(cook)
+  rest(edit night, 270 - 28)
+  var too_late = copy night
+  hold(edit night, 41)
+  expect night.visit.stage == :pleased
+
+  rest(edit too_late, 1)
+  hold(edit too_late, 41)
+  expect too_late.visit.stage == :slighted
+}
+
+test "he's too polite to leave a bow unanswered, and his apology costs twelve drops" {
+  var night = bowed_to_by(cook)
+  rest_until(edit night, :signaling)
+  expect night.visit.guest() == :dancer and night.water.on_ground == 12
+}
+
+test "an apology waits for the water to come down" {
+  var night = bowed_to_by(cook)
+  rest_until(edit night, :slighted)
+  hold(edit night, 24)
+  rest_until(edit night, :apology)
+  expect night.water.in_dish == 60
+}
+
+test "left alone, he's dry after five apologies" {
+  var night = Night()
+  rest(edit night, 5000)
+  expect night.is_over() and night.water.on_ground == 60
+  expect night.visit.guest() == :fox and night.visit.stage == :arriving
+}

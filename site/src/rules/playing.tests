@@ -1,0 +1,34 @@
+// Ways for a test to play a night.
+import ./night { Night }
+import ./visit { Stage }
+
+pub fn hold(edit night: Night, ticks: Int) {
+  for _ in 0..ticks { night.step(true) }
+}
+
+pub fn rest(edit night: Night, ticks: Int) {
+  for _ in 0..ticks { night.step(false) }
+}
+
+pub fn rest_until(edit night: Night, stage: Stage) {
+  for _ in 0..1000 {
+    if night.visit.stage == stage { return }
+    night.step(false)
+  }
+
+  panic("the visit never got to {stage.name}")
+}
+
+// The night at the moment when the guest at this place in the line bows.
+pub fn bowed_to_by(number: Size) -> Night {
+  var night = Night(first_guest: number)
+  rest_until(edit night, :bowing)
+  night
+}
+
+// Dips, lets go for `gap` ticks, and then bows until the guest is pleased.
+pub fn toss_and_bow(edit night: Night, dip: Int, gap: Int = 8) {
+  hold(edit night, dip)
+  rest(edit night, gap)
+  while night.visit.stage == :bowing and not night.is_over() { night.step(true) }
+}

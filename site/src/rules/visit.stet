@@ -1,0 +1,87 @@
+// One guest's turn in front of the kappa.
+import ./guests { Bow, Guest, bow_of, guest_at, round_of }
+
+pub const walk_time = 80
+pub const pause_time = 45
+
+// This is long enough for a full bow that pours out a fifth of a full dish.
+pub const apology_time = 60
+
+pub type Stage =
+  | arriving
+  | signaling
+  | bowing
+  | pleased
+  // The bow went unanswered. Once the water is down, the kappa can't help bowing in apology.
+  | slighted
+  | apology
+  // The guest makes as if to leave, but has another bow to come.
+  | turning_back
+
+pub data Visit {
+  number: Size,
+  stage: Stage = :arriving,
+  stage_age: Size = 0,
+  bows_made: Size = 0,
+  // How many ticks in a row the kappa has been low enough during the guest's bow.
+  answered_for: Size = 0,
+}
+
+pub fn Visit.guest(self) -> Guest { guest_at(@number) }
+
+pub fn Visit.bow(self) -> Bow { bow_of(@guest(), round_of(@number)) }
+
+// What a guest can see of the kappa.
+pub data Glance { bend: Int, is_upright: Bool, is_water_down: Bool }
+
+// Nobody starts a bow until he's ready for it. That's what makes every signal early enough,
+// whatever he was doing before.
+fn Glance.is_ready(self) -> Bool { @is_upright and @is_water_down }
+
+pub fn Visit.step(edit self, kappa: Glance) {
+  // A guest doesn't leave before making all their bows, so the grandmother bows twice.
+  claim @number == old @number or old @bows_made >= (old self).guest().bows
+
+  @stage_age += 1
+  match @stage {
+    :arriving | :turning_back => if @stage_age >= walk_time and kappa.is_ready() {
+      @enter(:signaling)
+    }
+    :signaling => if @stage_age >= @bow().warning { @begin_bow() }
+    :bowing => @watch_answer(kappa.bend)
+    :pleased => if @stage_age >= pause_time { @move_on() }
+    :slighted => if @stage_age >= pause_time and kappa.is_water_down { @enter(:apology) }
+    :apology => if @stage_age >= apology_time { @move_on() }
+  }
+}
+
+fn Visit.enter(edit self, stage: Stage) {
+  @stage = stage
+  @stage_age = 0
+}
+
+fn Visit.begin_bow(edit self) {
+  @bows_made += 1
+  @answered_for = 0
+  @enter(:bowing)
+}
+
+// A guest never gives up on an answer that's under way.
+fn Visit.watch_answer(edit self, bend: Int) {
+  bow = @bow()
+  if bend >= bow.depth {
+    @answered_for += 1
+    if @answered_for >= bow.hold { @enter(:pleased) }
+  } else {
+    @answered_for = 0
+    if @stage_age >= bow.patience { @enter(:slighted) }
+  }
+}
+
+fn Visit.move_on(edit self) {
+  if @bows_made < @guest().bows {
+    @enter(:turning_back)
+  } else {
+    self = Visit { number: @number + 1 }
+  }
+}
