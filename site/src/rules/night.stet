@@ -2,23 +2,37 @@
 // held.
 import ./kappa { Kappa }
 import ./visit { Glance, Visit }
-import ./water { Water }
+import ./water { Water, all_drops }
 
 pub type Night {
   pub readonly now: Size,
   pub readonly kappa: Kappa,
   pub readonly water: Water,
   pub readonly visit: Visit,
+  pub readonly bows_returned: Size,
 }
+  // A signal never begins while he's busy.
+  claim if @visit.has_just_entered(:signaling) { @kappa.is_upright() and @water.tossed.is_empty() }
 
 pub fn Night.new(first_guest: Size = 0) -> Night {
-  Night { now: 0, kappa: Kappa {}, water: Water(), visit: Visit { number: first_guest } }
+  Night {
+    now: 0,
+    kappa: Kappa {},
+    water: Water(),
+    visit: Visit { number: first_guest },
+    bows_returned: 0,
+  }
 }
 
 pub fn Night.is_over(self) -> Bool { @water.is_dry() }
 
 pub fn Night.step(edit self, is_held: Bool) {
-  claim if old @is_over() { identical(self, old self) } else { @now == old @now + 1 }
+  // The night goes on until the last drop is on the ground, and then nothing more happens.
+  claim if old @water.on_ground == all_drops {
+    identical(self, old self)
+  } else {
+    @now == old @now + 1
+  }
 
   if @is_over() { return }
   @now += 1
@@ -32,4 +46,6 @@ pub fn Night.step(edit self, is_held: Bool) {
     is_upright: @kappa.is_upright(),
     is_water_down: @water.tossed.is_empty(),
   })
+
+  if @visit.has_just_entered(:pleased) { @bows_returned += 1 }
 }

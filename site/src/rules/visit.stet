@@ -31,6 +31,8 @@ pub fn Visit.guest(self) -> Guest { guest_at(@number) }
 
 pub fn Visit.bow(self) -> Bow { bow_of(@guest(), round_of(@number)) }
 
+pub fn Visit.has_just_entered(self, stage: Stage) -> Bool { @stage == stage and @stage_age == 0 }
+
 // What a guest can see of the kappa.
 pub data Glance { bend: Int, is_upright: Bool, is_water_down: Bool }
 

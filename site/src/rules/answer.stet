@@ -1,0 +1,162 @@
+// The model answer to a bow, and the proof that every signal leaves time to give it.
+import ./guests { Bow, Guest, bow_of, time_to_notice, time_to_press_again }
+import ./kappa { full_bend, spring_speed }
+import ./night { Night }
+import ./toss { Power, Toss }
+
+// Wait, dip, let go for `time_to_press_again`, and then bow, each for this many ticks.
+pub data Answer { wait: Int, dip: Power, bow: Int }
+
+// It's timed to reach its depth just as the guest bows.
+pub fn answer_to(bow: Bow) -> Answer {
+  dip = bow.toss_needed().power
+  Answer {
+    wait: bow.warning - bow.depth - time_to_press_again - dip,
+    dip,
+    bow: bow.depth + bow.hold,
+  }
+}
+
+// Nobody has to touch the button in the first half second of a signal.
+pub proof fn there_is_time_to_notice(guest: Guest, round: Size) {
+  claim answer_to(bow_of(guest, round)).wait >= time_to_notice
+}
+
+// Plays the model answer by the button alone. The claims hold for every guest in every round,
+// whatever happened earlier in the night.
+pub fn give_answer(edit night: Night) {
+  require night.visit.has_just_entered(:signaling) and night.water.in_dish > 0
+  claim night.bows_returned == old night.bows_returned + 1
+  claim night.water.in_dish == old night.water.in_dish
+
+  answer = answer_to(night.visit.bow())
+  wait_upright(edit night, answer.wait)
+  dip(edit night, answer.dip)
+  spring_up(edit night, Toss { power: answer.dip })
+  bow_beneath(edit night, answer.bow)
+  rise_and_catch(edit night)
+}
+
+// Nothing has happened since `before`, but that the signal has gone on for this many ticks.
+spec fn signal_went_on(before: Night, night: Night, ticks: Int) -> Bool {
+  is_unspoiled(before, night, ticks)
+    and night.visit.stage == :signaling
+    and night.visit.stage_age == before.visit.stage_age + ticks
+    and night.bows_returned == before.bows_returned
+}
+
+// This many ticks have passed since `before`, with the same guest and no spill.
+spec fn is_unspoiled(before: Night, night: Night, ticks: Int) -> Bool {
+  night.now == before.now + ticks
+    and night.visit.number == before.visit.number
+    and night.water.kept() == before.water.kept()
+}
+
+spec fn signal_left(night: Night) -> Int {
+  if night.visit.stage == :signaling {
+    night.visit.bow().warning - night.visit.stage_age
+  } else {
+    0
+  }
+}
+
+// All the water is overhead, and none will land within this many ticks.
+spec fn is_aloft_for(night: Night, ticks: Int) -> Bool {
+  night.water.in_dish == 0
+    and night.water.kept() > 0
+    and every drop in night.water.tossed { drop.lands_at > night.now + ticks }
+}
+
+spec fn is_all_in_dish(night: Night) -> Bool {
+  night.water.in_dish > 0 and night.water.tossed.is_empty()
+}
+
+fn wait_upright(edit night: Night, ticks: Int) {
+  proved require 0 <= ticks < signal_left(night)
+  proved require is_all_in_dish(night) and night.kappa.is_upright()
+  claim signal_went_on(old night, night, ticks)
+  claim is_all_in_dish(night) and night.kappa.is_upright()
+
+  for done in 0..ticks {
+    invariant signal_went_on(old night, night, done)
+    invariant is_all_in_dish(night) and night.kappa.is_upright()
+
+    night.step(false)
+  }
+}
+
+fn dip(edit night: Night, ticks: Power) {
+  proved require ticks < signal_left(night)
+  proved require is_all_in_dish(night) and night.kappa.is_upright()
+  claim signal_went_on(old night, night, ticks)
+  claim is_all_in_dish(night) and night.kappa.bend == ticks and night.kappa.press == ticks
+
+  for done in 0..ticks {
+    invariant signal_went_on(old night, night, done)
+    invariant is_all_in_dish(night) and night.kappa.bend == done and night.kappa.press == done
+
+    night.step(true)
+  }
+}
+
+fn spring_up(edit night: Night, toss: Toss) {
+  proved require time_to_press_again < signal_left(night) and is_all_in_dish(night)
+  proved require night.kappa.bend == toss.power and night.kappa.press == toss.power
+  claim signal_went_on(old night, night, time_to_press_again)
+  claim is_aloft_for(night, toss.air_time() - time_to_press_again) and night.kappa.is_upright()
+
+  night.step(false)
+  for done in 1..time_to_press_again {
+    invariant signal_went_on(old night, night, done)
+    invariant is_aloft_for(night, toss.air_time() - done) and night.kappa.press == 0
+    invariant night.kappa.bend <= max(full_bend - spring_speed * done, 0)
+
+    night.step(false)
+  }
+}
+
+// The water has to stay up for this many ticks after a bow, while he rises past the brim.
+const time_to_level = 4
+
+fn bow_beneath(edit night: Night, ticks: Int) {
+  spec bow = old night.visit.bow()
+  proved require signal_left(night) == bow.depth and ticks == bow.depth + bow.hold
+  proved require is_aloft_for(night, ticks + time_to_level) and night.kappa.is_upright()
+  claim is_unspoiled(old night, night, ticks) and is_aloft_for(night, time_to_level)
+  claim night.visit.stage == :pleased and night.bows_returned == old night.bows_returned + 1
+
+  for done in 0..ticks {
+    invariant is_unspoiled(old night, night, done)
+    invariant is_aloft_for(night, ticks + time_to_level - done)
+    invariant night.kappa.bend == min(done, full_bend)
+    invariant night.bows_returned == old night.bows_returned + (if done == ticks { 1 } else { 0 })
+    invariant if done < bow.depth {
+      signal_went_on(old night, night, done)
+    } else if done < ticks {
+      night.visit.stage == :bowing and night.visit.answered_for == done - bow.depth
+    } else {
+      night.visit.stage == :pleased
+    }
+
+    night.step(true)
+  }
+}
+
+fn rise_and_catch(edit night: Night) {
+  proved require is_aloft_for(night, time_to_level) and night.visit.stage == :pleased
+  claim night.water.in_dish == old night.water.kept()
+  claim night.bows_returned == old night.bows_returned
+
+  while not night.water.tossed.is_empty() {
+    spec done = night.now - old night.now
+
+    invariant night.water.kept() == old night.water.kept()
+    invariant night.bows_returned == old night.bows_returned
+    invariant night.water.tossed.is_empty()
+      or night.visit.stage is :pleased | :arriving | :turning_back
+    invariant night.kappa.bend <= max(full_bend - spring_speed * done, 0)
+    invariant done >= time_to_level or is_aloft_for(night, time_to_level - done)
+
+    night.step(false)
+  }
+}
