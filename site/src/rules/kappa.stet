@@ -20,6 +20,7 @@ pub fn Kappa.is_tipped(self) -> Bool { @bend > brim }
 // Moves him on by a tick, and returns the toss if the button has just been let go after a dip.
 pub fn Kappa.step(edit self, is_held: Bool) -> Toss? {
   claim result == (if is_held { none } else { toss_for(old @press) })
+  claim @press == (if is_held { old @press + 1 } else { 0 })
 
   if is_held {
     @bend = min(@bend + 1, full_bend)

@@ -1,6 +1,7 @@
 // A night at the festival. All that happens in it follows from the ticks on which the button is
 // held.
 import ./kappa { Kappa }
+import ./toss { toss_for }
 import ./visit { Glance, Visit }
 import ./water { Water, all_drops }
 
@@ -33,6 +34,16 @@ pub fn Night.step(edit self, is_held: Bool) {
   } else {
     @now == old @now + 1
   }
+
+  // Water only goes up when the button is let go, and by the toss that the length of the press
+  // gives.
+  claim every drop in @water.tossed {
+    (old @water.tossed).has(drop) or (not is_held and toss_for(old @kappa.press) == drop.toss)
+  }
+
+  // He loses nothing while the dish is level, and never gets back what he has lost.
+  claim @kappa.is_tipped() or @water.kept() == old @water.kept()
+  claim @water.on_ground >= old @water.on_ground
 
   if @is_over() { return }
   @now += 1

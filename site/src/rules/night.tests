@@ -90,3 +90,24 @@ test "left alone, he's dry after five apologies" {
   expect night.is_over() and night.water.on_ground == 60
   expect night.visit.guest() == :fox and night.visit.stage == :arriving
 }
+
+// For each tick after a press, how many drops are back in the dish.
+fn shower_after(take night: Night, press: Int) -> List<Int> {
+  hold(edit night, press)
+  List.filled_by(240, _ => {
+    night.step(false)
+    night.water.in_dish
+  })
+}
+
+type Dip = Int where 1 <= it <= 24
+
+test "the same press gives the same toss, whenever it comes" (press: Dip, guest: u8, delay: Dip) {
+  var later = Night(first_guest: guest)
+  rest(edit later, delay)
+
+  // An apology may follow the catch, so this compares the two until the dish is full again.
+  expected = shower_after(Night(), press)
+  caught_at = expected.find(60) else panic("the water never came down")
+  expect shower_after(later, press)[..=caught_at] == expected[..=caught_at]
+}
