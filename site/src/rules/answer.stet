@@ -3,6 +3,7 @@ import ./guests { Bow, Guest, bow_of, time_to_notice, time_to_press_again }
 import ./kappa { full_bend, spring_speed }
 import ./night { Night }
 import ./toss { Power, Toss }
+import ./visit { Visit }
 
 // Wait, dip, let go for `time_to_press_again`, and then bow, each for this many ticks.
 pub data Answer { wait: Int, dip: Power, bow: Int }
@@ -15,6 +16,14 @@ pub fn answer_to(bow: Bow) -> Answer {
     dip,
     bow: bow.depth + bow.hold,
   }
+}
+
+// Whether the model answer has the button down for the next tick. The title screen plays by this.
+pub fn model_holds(visit: Visit) -> Bool {
+  if visit.stage != :signaling { return visit.stage == :bowing }
+  answer = answer_to(visit.bow())
+  since_dip = visit.stage_age - answer.wait
+  0 <= since_dip < answer.dip or since_dip >= answer.dip + time_to_press_again
 }
 
 // Nobody has to touch the button in the first half second of a signal.

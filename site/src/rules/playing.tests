@@ -1,4 +1,6 @@
 // Ways for a test to play a night.
+import ./answer { model_holds }
+import ./game { Game }
 import ./night { Night }
 import ./visit { Stage }
 
@@ -31,4 +33,18 @@ pub fn toss_and_bow(edit night: Night, dip: Int, gap: Int = 8) {
   hold(edit night, dip)
   rest(edit night, gap)
   while night.visit.stage == :bowing and not night.is_over() { night.step(true) }
+}
+
+pub fn play(edit game: Game, is_held: Bool, ticks: Int) {
+  for _ in 0..ticks { _ = game.step(is_held) }
+}
+
+// A faultless game, up to the moment when this guest's visit reaches this stage.
+pub fn model_game(number: Int, stage: Stage) -> Game {
+  var game = Game {}
+  while game.night.visit.number != number or game.night.visit.stage != stage {
+    _ = game.step(model_holds(game.night.visit))
+  }
+
+  game
 }

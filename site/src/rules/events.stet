@@ -1,0 +1,41 @@
+// The things that happen in a tick, for the score, the gifts and the sound to follow.
+import ./guests { Guest }
+import ./night { Night }
+import ./visit { Visit }
+import ./water { Tossed }
+
+pub type Event =
+  // A toss is told by the last of its drops.
+  | tossed(Tossed)
+  | caught(in_dish: Int)
+  | spilled
+  | beat(Int)
+  | bowed(Guest)
+  | pleased(Guest)
+  | slighted
+  | got_goldfish
+  | dried_up
+
+pub fn events_between(before: Night, after: Night) -> List<Event> {
+  var events = List<Event>()
+  if after.water.tossed.last() is some(drop) and drop.left_at == after.now {
+    events.push(:tossed(drop))
+  }
+
+  if after.water.in_dish > before.water.in_dish { events.push(:caught(after.water.in_dish)) }
+  if after.water.kept() < before.water.kept() { events.push(:spilled) }
+  if guest_event(after.visit) is some(event) { events.push(event) }
+  if after.is_over() { events.push(:dried_up) }
+  events
+}
+
+fn guest_event(visit: Visit) -> Event? {
+  guest = visit.guest()
+  match visit.stage {
+    :signaling if visit.stage_age % guest.beat == 0 => :beat(visit.stage_age / guest.beat)
+    :bowing if visit.stage_age == 0 => :bowed(guest)
+    :pleased if visit.stage_age == 0 => :pleased(guest)
+    :slighted if visit.stage_age == 0 => :slighted
+    else => none
+  }
+}

@@ -1,0 +1,54 @@
+import ./playing { model_game, play }
+
+fn toss_and_catch(edit game: Game, dip: Int) {
+  play(edit game, true, dip)
+  play(edit game, false, 1)
+  while not game.night.water.tossed.is_empty() { play(edit game, false, 1) }
+}
+
+test "a faultless first round earns 890, and the mayor's toss fetches the child's goldfish" {
+  game = model_game(8, :signaling)
+  expect game.score.applause == (10 + 20 + 30) + 2 * (30 + 30 + 20) + 3 * (40 + 50 + 100) + 100
+  expect game.gifts == Gifts { goldfish: 1 }
+  expect game.night.water.in_dish == 60 and game.night.bows_returned == 9
+}
+
+test "the multiplier stops at five, and one spilled drop resets it" {
+  var game = model_game(20, :signaling)
+  expect game.score.multiplier() == 5
+  play(edit game, true, 25)
+  expect game.score.multiplier() == 1
+}
+
+test "only a high toss brings petals down" {
+  dip = each(1..=24)
+  var game = Game {}
+  toss_and_catch(edit game, dip)
+  expect game.gifts.petals == (if dip >= 18 { 3 } else { 0 })
+}
+
+test "one balloon gives one goldfish, which stays even when the dish is dry" {
+  var game = model_game(1, :signaling)
+  toss_and_catch(edit game, 18)
+  toss_and_catch(edit game, 18)
+  play(edit game, true, 300)
+  expect game.night.is_over()
+  expect game.gifts == Gifts { goldfish: 1, petals: 3 }
+}
+
+test "a guest counts three beats before bowing" {
+  var game = Game {}
+  heard = List.filled_by(200, _ => game.step(false)).flat_map(events => events)
+  expect heard == [:beat(0), :beat(1), :beat(2), :bowed(:child)]
+}
+
+test "however the button is pressed, the night ends once" (presses: List<(u8, u8)>) {
+  var game = Game {}, endings = 0
+  for (down, up) in presses + [(255, 0), (255, 0)] {
+    for tick in 0..Int(down) + up {
+      endings += game.step(tick < down).count(event => event == :dried_up)
+    }
+  }
+
+  expect endings == 1 and game.night.water.on_ground == 60 and game.gifts.rides.is_empty()
+}

@@ -1,0 +1,30 @@
+// The crowd's applause.
+import ./events { Event }
+
+pub const bows_per_multiplier = 3
+pub const top_multiplier = 5
+pub const goldfish_worth = 100
+
+pub data Score {
+  applause: Int = 0,
+  // The bows that he has returned since he last spilled a drop or kept a guest waiting.
+  streak: Size = 0,
+  latest_award: Int = 0,
+}
+
+pub fn Score.multiplier(self) -> Int { min(1 + @streak / bows_per_multiplier, top_multiplier) }
+
+pub fn Score.note(edit self, event: Event) {
+  claim @applause >= old @applause
+
+  match event {
+    :pleased(guest) => {
+      @latest_award = guest.worth * @multiplier()
+      @applause += @latest_award
+      @streak += 1
+    }
+    :got_goldfish => @applause += goldfish_worth
+    :spilled | :slighted => @streak = 0
+    else => {}
+  }
+}
