@@ -1,5 +1,6 @@
 // The canvas, which shows a new picture on every frame.
 import browser
+import ./play
 import ./art/backdrop { backdrop }
 import ./art/picture { height }
 import ./art/scene { draw_scene }
@@ -24,9 +25,9 @@ fn animate(canvas: HTMLCanvasElement) {
     scenery = backdrop(width)
     image = pen.create_image_data(width, height)
     while fitting_width(canvas) == width {
-      time = await Window.next_frame()
+      play.advance_to(await Window.next_frame())
       var frame = copy scenery
-      draw_scene(edit frame, (time * 0.06).to_int_clamped())
+      draw_scene(edit frame, play.timeline.game, play.clock)
       image.data.update((edit bytes) => frame.write_rgba(edit bytes))
       pen.put_image_data(image, 0, 0)
     }

@@ -1,12 +1,19 @@
 // Puts the whole picture together, from back to front.
-import ./fireworks { draw_fireworks }
+import ../rules/game { Game }
+import ./drops { draw_airborne_water, draw_pool, draw_puddle }
+import ./fireworks { draw_fireworks, glint_at }
+import ./kappa_figure { draw_kappa }
 import ./lights { draw_blossom, draw_lanterns, draw_river }
 import ./picture { Picture }
 
 // The festival has a `clock` of its own, in ticks, since it carries on when the night is over.
-pub fn draw_scene(edit picture: Picture, clock: Int) {
+pub fn draw_scene(edit picture: Picture, game: Game, clock: Int) {
   draw_fireworks(edit picture, clock)
   draw_blossom(edit picture, clock)
   draw_lanterns(edit picture, clock)
   draw_river(edit picture, clock)
+  draw_puddle(edit picture, game.night.water.on_ground)
+  draw_kappa(edit picture, game.night)
+  draw_pool(edit picture, game.night)
+  draw_airborne_water(edit picture, game.night, glint_at(clock))
 }

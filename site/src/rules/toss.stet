@@ -11,7 +11,9 @@ pub const full_power = 24
 // This is the least power that clears the lanterns.
 pub const high_power = 18
 
-// Above the lanterns, the water hangs in their warm air for this many more ticks.
+// The lanterns' warm air lifts a high toss by this many pixels, and holds it up for this many
+// ticks.
+const updraft = 12
 const hang_time = 56
 
 pub type Power = Int where 1 <= it <= full_power
@@ -35,7 +37,9 @@ pub fn Toss.air_time(self) -> Int {
 }
 
 // How many pixels the water rises. As with any throw, that goes by the square of its time.
-pub fn Toss.height(self) -> Int { @free_flight() * @free_flight() / 124 }
+pub fn Toss.height(self) -> Int {
+  @free_flight() * @free_flight() / 124 + (if @is_high() { updraft } else { 0 })
+}
 
 // The weakest toss that stays up for this many ticks, or the strongest if none does.
 pub fn weakest_toss(ticks: Int) -> Toss {
