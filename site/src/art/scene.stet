@@ -1,5 +1,6 @@
 // Puts the whole picture together, from back to front.
 import ../rules/game { Game }
+import ./crowd { draw_crowd }
 import ./drops { draw_airborne_water, draw_pool, draw_puddle }
 import ./fireworks { draw_fireworks, glint_at }
 import ./kappa_figure { draw_kappa }
@@ -13,6 +14,7 @@ pub fn draw_scene(edit picture: Picture, game: Game, clock: Int) {
   draw_lanterns(edit picture, clock)
   draw_river(edit picture, clock)
   draw_puddle(edit picture, game.night.water.on_ground)
+  draw_crowd(edit picture, game.night.visit, clock)
   draw_kappa(edit picture, game.night)
   draw_pool(edit picture, game.night)
   draw_airborne_water(edit picture, game.night, glint_at(clock))

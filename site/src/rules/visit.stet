@@ -20,6 +20,7 @@ pub type Stage =
 
 pub data Visit {
   number: Size,
+  age: Size = 0,
   stage: Stage = :arriving,
   stage_age: Size = 0,
   bows_made: Size = 0,
@@ -44,6 +45,7 @@ pub fn Visit.step(edit self, kappa: Glance) {
   // A guest doesn't leave before making all their bows, so the grandmother bows twice.
   claim @number == old @number or old @bows_made >= (old self).guest().bows
 
+  @age += 1
   @stage_age += 1
   match @stage {
     :arriving | :turning_back => if @stage_age >= walk_time and kappa.is_ready() {
