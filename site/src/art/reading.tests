@@ -1,4 +1,5 @@
 // Ways for a test to read a picture back.
+import ./font { text_width, write }
 import ./picture { Color, Picture }
 
 pub data Area { x: Int, y: Int, across: Int, down: Int }
@@ -21,4 +22,22 @@ pub fn spots(picture: Picture, area: Area, color: Color) -> List<(Int, Int)> {
   }
 
   found
+}
+
+// Whether this text is in the picture, in this color, with no other letter touching it.
+pub fn shows(picture: Picture, text: Str, color: Color, scale: Int = 1) -> Bool {
+  var sample = Picture(640)
+  write(edit sample, text, 4, 0, color, scale)
+  frame = Area { x: 0, y: 0, across: text_width(text, scale) + 8, down: 7 * scale }
+  dots = spots(sample, frame, color)
+  for y in 0..=270 - frame.down {
+    for x in picture.left()..=picture.right() - frame.across {
+      if dots.all(dot => picture.at(x + dot.0, y + dot.1) == color)
+          and spots(picture, Area { ..frame, x, y }, color).size == dots.size {
+        return true
+      }
+    }
+  }
+
+  false
 }

@@ -6,6 +6,7 @@ import ./fireworks { draw_fireworks, glint_at }
 import ./kappa_figure { draw_kappa }
 import ./lights { draw_blossom, draw_lanterns, draw_river }
 import ./picture { Picture }
+import ./scoreboard { draw_scoreboard }
 
 // The festival has a `clock` of its own, in ticks, since it carries on when the night is over.
 pub fn draw_scene(edit picture: Picture, game: Game, clock: Int) {
@@ -18,4 +19,5 @@ pub fn draw_scene(edit picture: Picture, game: Game, clock: Int) {
   draw_kappa(edit picture, game.night)
   draw_pool(edit picture, game.night)
   draw_airborne_water(edit picture, game.night, glint_at(clock))
+  draw_scoreboard(edit picture, game)
 }
