@@ -1,6 +1,7 @@
 // Puts the whole picture together, from back to front.
 import ../rules/game { Game }
 import ./crowd { draw_crowd }
+import ./cues { draw_cues }
 import ./drops { draw_airborne_water, draw_pool, draw_puddle }
 import ./fireworks { draw_fireworks, glint_at }
 import ./kappa_figure { draw_kappa }
@@ -19,5 +20,6 @@ pub fn draw_scene(edit picture: Picture, game: Game, clock: Int) {
   draw_kappa(edit picture, game.night)
   draw_pool(edit picture, game.night)
   draw_airborne_water(edit picture, game.night, glint_at(clock))
+  draw_cues(edit picture, game)
   draw_scoreboard(edit picture, game)
 }

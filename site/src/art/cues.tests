@@ -1,0 +1,52 @@
+import ../rules/playing { model_game, play }
+import ./reading { Area, shows, spots }
+
+const meter = Area { x: 30, y: 127, across: 60, down: 1 }
+
+fn cues_of(game: Game) -> Picture {
+  var picture = Picture(216)
+  draw_cues(edit picture, game)
+  picture
+}
+
+fn lamps_of(game: Game) -> List<Color> { [46, 60, 74].map(x => cues_of(game).at(x, 128)) }
+
+test "the monk asks for a deep bow, and lights a lamp every fifty ticks" {
+  var game = model_game(5, :signaling)
+  expect shows(cues_of(game), "DEEP BOW", :ink)
+  expect lamps_of(game) == [:red, :cream, :cream]
+  play(edit game, false, 99)
+  expect lamps_of(game) == [:red, :red, :cream]
+  play(edit game, false, 1)
+  expect lamps_of(game) == [:red, :red, :red]
+}
+
+test "only the grandmother's second bow says that it's again" {
+  expect shows(cues_of(model_game(3, :bowing)), "BOW", :ink)
+  var game = model_game(3, :turning_back)
+  play(edit game, false, 81)
+  expect shows(cues_of(game), "AGAIN!", :ink)
+}
+
+test "the meter shows how much of the bow is done, or else how much patience is left" {
+  var game = model_game(7, :bowing)
+  play(edit game, true, 24)
+  expect spots(cues_of(game), meter, :green).size == 12
+  play(edit game, false, 66)
+  expect spots(cues_of(game), meter, :red).size == 32
+}
+
+test "the mayor's arrows turn green for a high toss, and red once the dish tips" {
+  (dip, color) = each((17, Color.cream), (18, Color.green), (24, Color.green), (25, Color.red))
+  var game = model_game(7, :signaling)
+  play(edit game, true, dip)
+  expect cues_of(game).at(-71, 57) == color
+}
+
+test "he's told to rise as soon as the bow is done, and shown what it earned" {
+  var game = model_game(7, :bowing)
+  play(edit game, true, 95)
+  expect not shows(cues_of(game), "RISE!", :gold, scale: 2)
+  play(edit game, true, 1)
+  expect shows(cues_of(game), "RISE!", :gold, scale: 2) and shows(cues_of(game), "+300", :ink)
+}
