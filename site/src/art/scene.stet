@@ -5,6 +5,7 @@ import ./cues { draw_cues }
 import ./drops { draw_airborne_water, draw_pool, draw_puddle }
 import ./fireworks { draw_fireworks, glint_at }
 import ./kappa_figure { draw_kappa }
+import ./keepsakes { draw_balloons, draw_keepsakes }
 import ./lights { draw_blossom, draw_lanterns, draw_river }
 import ./picture { Picture }
 import ./scoreboard { draw_scoreboard }
@@ -17,9 +18,11 @@ pub fn draw_scene(edit picture: Picture, game: Game, clock: Int) {
   draw_river(edit picture, clock)
   draw_puddle(edit picture, game.night.water.on_ground)
   draw_crowd(edit picture, game.night.visit, clock)
+  draw_balloons(edit picture, game, clock)
   draw_kappa(edit picture, game.night)
   draw_pool(edit picture, game.night)
   draw_airborne_water(edit picture, game.night, glint_at(clock))
+  draw_keepsakes(edit picture, game, clock)
   draw_cues(edit picture, game)
   draw_scoreboard(edit picture, game)
 }

@@ -1,0 +1,30 @@
+import ../rules/playing { model_game, play }
+import ./picture { Color }
+import ./reading { Area, spots }
+
+const dish = Area { x: -73, y: 163, across: 38, down: 14 }
+const above_lanterns = Area { x: -108, y: 0, across: 108, down: 70 }
+const beside_child = Area { x: 20, y: 180, across: 40, down: 60 }
+
+// Whether the color shows beside the child, above the lanterns and in the dish.
+fn places_of(game: Game, color: Color) -> List<Bool> {
+  var picture = Picture(216)
+  draw_balloons(edit picture, game, game.night.now)
+  draw_keepsakes(edit picture, game, game.night.now)
+  [beside_child, above_lanterns, dish].map(area => not spots(picture, area, color).is_empty())
+}
+
+// Only a goldfish has any gold in it.
+test "a goldfish goes from the child to the sky, and from there to the dish" {
+  expect places_of(model_game(0, :signaling), :gold) == [true, false, false]
+  expect places_of(model_game(7, :signaling), :gold) == [false, true, false]
+  expect places_of(model_game(9, :signaling), :gold) == [false, false, true]
+}
+
+test "petals float in the dish after a high toss" {
+  var game = Game {}
+  play(edit game, true, 20)
+  expect places_of(game, :pink) == [false, false, false]
+  play(edit game, false, 230)
+  expect places_of(game, :pink) == [false, false, true]
+}
