@@ -1,21 +1,46 @@
 // The Very Polite Kappa, a festival game for one button.
+import icons { Icon }
+import widgets/shortcuts { Command }
 import ./play
 import ./screen { Screen }
 
+type Shortcut = pause
+
+const commands: List<Command<Shortcut>> = [
+  Command { id: :pause, label: "Pause", keys: "p" },
+  Command { id: :pause, label: "Pause", keys: "escape" },
+]
+
+var listener = shortcuts.Listener()
+
 view Page() {
-  <main
-    on.keydown={press_key(event)}
-    on.keyup={play.release(:keyboard(event.key), event.time_stamp)}
-  >
+  <main class="dark" on.keydown={press_key(event)} on.keyup={release_key(event)}>
     <h1 class="sr-only">"The Very Polite Kappa"</h1>
     <Stage/>
+    <footer>
+      <PauseButton/>
+    </footer>
   </main>
 }
 
+// Space bends the kappa even while a button has the focus, as it does after a click. Enter works
+// that button.
+fn is_game_key(event: KeyEvent) -> Bool { event.key is " " | "ArrowDown" }
+
 fn press_key(event: KeyEvent) {
-  if event.key is not " " | "ArrowDown" { return }
+  if is_game_key(event) { event.prevent_default() }
+  if event.repeat { return }
+  if is_game_key(event) { play.press(:keyboard(event.key), event.time_stamp) }
+  shortcut = @listener.press(event, commands) else return
+  match shortcut {
+    :pause => play.toggle_pause(event.time_stamp)
+  }
+}
+
+fn release_key(event: KeyEvent) {
+  if not is_game_key(event) { return }
   event.prevent_default()
-  if not event.repeat { play.press(:keyboard(event.key), event.time_stamp) }
+  play.release(:keyboard(event.key), event.time_stamp)
 }
 
 // The whole stage is the button. With a handler for moves, it hears a release outside its edges
@@ -31,4 +56,19 @@ view Stage() {
   >
     <Screen/>
   </div>
+}
+
+view PauseButton() {
+  <button
+    disabled={play.phase is not :playing | :paused}
+    on.click={play.toggle_pause(event.time_stamp)}
+  >
+    if play.phase == :paused {
+      <Icon name={icons.play}/>
+      "Resume"
+    } else {
+      <Icon name={icons.pause}/>
+      "Pause"
+    }
+  </button>
 }

@@ -1,6 +1,28 @@
-import test_tabs { css, open_tab, wait }
+import test_tabs { BrowserTab, css, open_tab, wait }
 
 with test_tabs
+
+const at_rest = "The kappa is upright. Drops: 60 in the dish, 0 in the air, 0 on the ground."
+const dipping = "The kappa is dipping. Drops: 60 in the dish, 0 in the air, 0 on the ground."
+const under_a_toss = "The kappa is upright. Drops: 0 in the dish, 60 in the air, 0 on the ground."
+const bowing_beneath = "The kappa is bowing. Drops: 0 in the dish, 60 in the air, 0 on the ground."
+const dry = "The kappa is bowing. Drops: 0 in the dish, 0 in the air, 60 on the ground."
+
+fn scene_of(tab: BrowserTab) -> Text { tab.name_of(css("canvas")) }
+
+// The game doesn't depend on the frame rate, and a low one is quicker to test.
+fn begin() -> BrowserTab {
+  tab = open_tab("/")
+  tab.set_frame_rate(20)
+  tab.press("space")
+  tab
+}
+
+fn hold_space(tab: BrowserTab, time: Duration) {
+  tab.key_down("space")
+  wait(time)
+  tab.key_up("space")
+}
 
 test "a wider window shows more of the festival" {
   tab = open_tab("/")
@@ -11,4 +33,102 @@ test "a wider window shows more of the festival" {
   wait(100ms)
   expect tab.attribute(css("canvas"), "width") == "216"
   expect not tab.overflows_horizontally(css("html"))
+}
+
+test "the title shows how it's done, and the press that begins the night doesn't bend him" {
+  tab = open_tab("/")
+  tab.set_frame_rate(20)
+
+  // The cook bows from tick 383 to tick 397.
+  wait(6500ms)
+  expect scene_of(tab) == bowing_beneath and tab.is_disabled("Pause")
+  hold_space(tab, 600ms)
+  wait(100ms)
+  expect scene_of(tab) == at_rest and tab.is_enabled("Pause")
+}
+
+test "a dip of the space bar tosses the water, however often the key repeats" {
+  tab = begin()
+  tab.key_down("space")
+  wait(200ms)
+  tab.key_repeat("space")
+  expect scene_of(tab) == dipping
+  tab.key_up("space")
+  wait(500ms)
+  expect scene_of(tab) == under_a_toss
+  wait(2s)
+  expect scene_of(tab) == at_rest
+}
+
+test "a mouse that's let go outside the picture still tosses" {
+  tab = begin()
+  tab.point_at(css("canvas"), 300.0, 300.0)
+  tab.pointer_down()
+  wait(200ms)
+  tab.point_at(css("footer"), 20.0, 20.0)
+  tab.pointer_up()
+  wait(500ms)
+  expect scene_of(tab) == under_a_toss
+}
+
+test "he stays bent while any finger is down, and rises if the touch is interrupted" {
+  tab = begin()
+  tab.finger_down(css("canvas"), 100.0, 100.0)
+  tab.finger_down(css("canvas"), 200.0, 100.0, finger: 2)
+  tab.finger_up()
+  wait(150ms)
+  expect scene_of(tab) == dipping
+  tab.cancel_touch()
+  wait(500ms)
+  expect scene_of(tab) == under_a_toss
+}
+
+test "a pause holds the water in the air, and the press that ends it isn't a dip" {
+  tab = begin()
+  hold_space(tab, 200ms)
+  wait(500ms)
+  tab.click("Pause")
+  wait(5s)
+  tab.key_down("space")
+  wait(300ms)
+  expect scene_of(tab) == under_a_toss
+  tab.key_up("space")
+  wait(2s)
+  expect scene_of(tab) == at_rest and tab.is_visible("Pause")
+}
+
+test "P and Escape pause and resume" {
+  tab = begin()
+  tab.press("p")
+  expect tab.is_visible("Resume")
+  tab.press("escape")
+  expect tab.is_visible("Pause")
+}
+
+test "leaving the tab during a bow pauses, and the next press carries the bow on" {
+  tab = begin()
+  hold_space(tab, 350ms)
+  tab.key_down("space")
+  wait(600ms)
+  tab.hide()
+  wait(10s)
+  tab.show()
+  tab.key_up("space")
+  expect tab.is_visible("Resume")
+  tab.key_down("down")
+  wait(200ms)
+  expect scene_of(tab) == bowing_beneath
+  tab.key_up("down")
+  wait(4s)
+  expect scene_of(tab) == at_rest
+}
+
+test "the night ends when the dish is dry, and a hasty press doesn't start another" {
+  tab = begin()
+  hold_space(tab, 4s)
+  tab.press("space")
+  expect scene_of(tab) == dry and tab.is_disabled("Pause")
+  wait(1200ms)
+  tab.tap(css("canvas"))
+  expect scene_of(tab) == at_rest and tab.is_enabled("Pause")
 }

@@ -1,11 +1,17 @@
 // The game that's being played, and the one button that plays it.
+import ./rules/answer { model_holds }
+import ./rules/events { Event }
 import ./rules/game { Game }
 import ./rules/timeline { Timeline }
 import ./rules/toss { ticks_per_second }
 
+// The button does nothing while a night is `ending`, so that a late press can't skip the tally.
+pub type Phase = title | playing | paused | ending | over
+
 // Keys and fingers all work the same button, which is down while any of them is.
 pub type Control = keyboard(Text) | pointer(Int)
 
+pub var phase = Phase.title
 pub var timeline = Timeline(Game {}, 0.0)
 
 // The ticks since the page opened, by which the scenery moves.
@@ -14,16 +20,79 @@ pub var clock = 0
 var held = Set<Control>()
 
 pub fn advance_to(time: F64) {
+  if @phase == :paused { return }
   @clock = (time * F64(ticks_per_second) / 1000.0).to_int_clamped()
+  if @phase == :title { demonstrate(time) }
+  if @phase == :playing { follow(@timeline.advance_to(time)) }
+}
+
+fn demonstrate(time: F64) {
   _ = @timeline.advance_to(time)
+  _ = @timeline.set_button(model_holds(@timeline.game.night.visit), time)
+
+  // It only presses on a frame, so on a very slow screen even the demonstration can run dry.
+  if @timeline.game.night.is_over() { @timeline = Timeline(Game {}, time) }
 }
 
 pub fn press(control: Control, time: F64) {
-  @held.add(control)
-  _ = @timeline.set_button(true, time)
+  match @phase {
+    :title | :over => begin_night(time)
+    :playing => {
+      @held.add(control)
+      follow(@timeline.set_button(true, time))
+    }
+    :paused => {
+      // If the pause broke off a press, this one carries it on.
+      if @timeline.is_held { @held.add(control) }
+      resume(time)
+    }
+    :ending => {}
+  }
 }
 
 pub fn release(control: Control, time: F64) {
   @held.swap_remove(control)
-  if @held.is_empty() { _ = @timeline.set_button(false, time) }
+  if @phase == :playing and @held.is_empty() { follow(@timeline.set_button(false, time)) }
+}
+
+pub fn toggle_pause(time: F64) {
+  if @phase == :paused { resume(time) } else { pause() }
+}
+
+fn begin_night(time: F64) {
+  @timeline = Timeline(Game {}, time)
+  @held = Set()
+  @phase = :playing
+}
+
+fn pause() {
+  if @phase != :playing { return }
+  @held = Set()
+  @phase = :paused
+}
+
+fn resume(time: F64) {
+  @phase = :playing
+  @timeline.skip_to(time)
+  if @held.is_empty() { follow(@timeline.set_button(false, time)) }
+}
+
+// A key that's let go in another window is never reported, and would pour the dish dry.
+task pause_when_left {
+  loop {
+    await Window.wait_for(["blur", "visibilitychange"])
+    pause()
+  }
+}
+
+fn follow(events: [Event]) {
+  if events.has(:dried_up) { end_night() }
+}
+
+action end_night() {
+  restart if running
+
+  @phase = :ending
+  await sleep(1200ms)
+  @phase = :over
 }

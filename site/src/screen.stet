@@ -1,18 +1,35 @@
 // The canvas, which shows a new picture on every frame.
 import browser
 import ./play
+import ./rules/night { Night }
 import ./art/backdrop { backdrop }
-import ./art/picture { height }
+import ./art/cards { draw_ending, draw_pause, draw_prompt, draw_title }
+import ./art/picture { Picture, height }
 import ./art/scene { draw_scene }
 
 const narrowest = 216
 const widest = 640
 
+live description = describe(play.timeline.game.night)
+
+fn describe(night: Night) -> Text {
+  (kappa, water) = (night.kappa, night.water)
+  posture = if kappa.is_tipped() {
+    "bowing"
+  } else if kappa.bend > 0 {
+    "dipping"
+  } else {
+    "upright"
+  }
+
+  "The kappa is {posture}. Drops: {water.in_dish} in the dish, {water.in_air()} in the air, {water.on_ground} on the ground."
+}
+
 pub view Screen() {
   <canvas
     height={height}
     role="img"
-    aria-label="A kappa at a riverside festival, with a line of guests waiting to greet him"
+    aria-label={@description}
     on.mount={await animate(element)}
   ></canvas>
 }
@@ -28,10 +45,22 @@ fn animate(canvas: HTMLCanvasElement) {
       play.advance_to(await Window.next_frame())
       var frame = copy scenery
       draw_scene(edit frame, play.timeline.game, play.clock)
+      draw_card(edit frame)
       image.data.update((edit bytes) => frame.write_rgba(edit bytes))
       pen.put_image_data(image, 0, 0)
     }
   }
+}
+
+fn draw_card(edit frame: Picture) {
+  match play.phase {
+    :title => draw_title(edit frame, play.clock)
+    :playing => {}
+    :paused => draw_pause(edit frame, play.timeline.is_held)
+    :ending | :over => draw_ending(edit frame, play.timeline.game)
+  }
+
+  if play.phase == :over { draw_prompt(edit frame, "PRESS SPACE OR TAP TO PLAY AGAIN") }
 }
 
 // The width at which the picture has the same shape as the room that the canvas has been given.
