@@ -11,7 +11,7 @@
   --cream: #fff2d6;
 }
 
-:root, body { color: var(--cream); background: var(--ink); }
+:root, body, main { color: var(--cream); background: var(--ink); }
 
 main { display: grid; grid-template: minmax(0, 1fr) auto / minmax(0, 1fr); height: 100dvh; }
 
@@ -34,8 +34,12 @@ footer {
   align-items: center;
   justify-content: center;
   padding: 0.5rem max(1rem, 50vw - 33rem);
+  font: bold 1rem/1.35 ui-monospace, Menlo, Consolas, "DejaVu Sans Mono", monospace;
   border-top: 3px solid var(--indigo);
 }
+
+/* There's room for the longest caption, so that the picture doesn't jump when one changes. */
+footer p { flex: 1; align-content: center; min-height: 2lh; margin: 0; }
 
 footer button {
   min-width: 7.5rem;
@@ -49,3 +53,13 @@ footer button {
 footer button:hover:enabled { color: var(--ink); background: var(--gold); }
 footer button:disabled { color: var(--indigo); background: var(--ink); opacity: 1; }
 footer button:focus-visible { outline: 3px solid var(--gold); }
+
+@media (max-width: 56rem) {
+  footer { font-size: 0.8125rem; }
+}
+
+/* On a phone that's held upright, the caption has a row of its own. */
+@media (max-width: 40rem) {
+  footer { flex-wrap: wrap; font-size: 0.9375rem; }
+  footer p { flex-basis: 100%; min-height: 4lh; text-align: center; }
+}

@@ -1,7 +1,9 @@
 // The Very Polite Kappa, a festival game for one button.
 import icons { Icon }
 import widgets/shortcuts { Command }
+import ./captions { caption_for }
 import ./play
+import ./saved
 import ./screen { Screen }
 
 type Shortcut = pause
@@ -13,11 +15,31 @@ const commands: List<Command<Shortcut>> = [
 
 var listener = shortcuts.Listener()
 
+live caption = match play.phase {
+  :title =>
+    "Hold to bend, and let go to spring up. Toss the water, bow beneath it, and rise for the catch."
+  :playing | :paused => caption_for(play.timeline.game.night.visit)
+  :ending | :over => summary()
+}
+
+fn summary() -> Text {
+  game = play.timeline.game
+  bows = game.night.bows_returned.with_noun("bow", "bows")
+  verdict = if play.is_new_best {
+    "That's your best night yet!"
+  } else {
+    "Your best is {saved.best_applause}."
+  }
+
+  "He returned {bows}, for {game.score.applause} applause. {verdict}"
+}
+
 view Page() {
   <main class="dark" on.keydown={press_key(event)} on.keyup={release_key(event)}>
     <h1 class="sr-only">"The Very Polite Kappa"</h1>
     <Stage/>
     <footer>
+      <p role="status">{@caption}</p>
       <PauseButton/>
     </footer>
   </main>

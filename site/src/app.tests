@@ -1,4 +1,4 @@
-import test_tabs { BrowserTab, css, open_tab, wait }
+import test_tabs { BrowserTab, css, open_tab, role, wait }
 
 with test_tabs
 
@@ -131,4 +131,31 @@ test "the night ends when the dish is dry, and a hasty press doesn't start anoth
   wait(1200ms)
   tab.tap(css("canvas"))
   expect scene_of(tab) == at_rest and tab.is_enabled("Pause")
+}
+
+fn caption_of(tab: BrowserTab) -> Text { tab.texts(role(:status)).join("") }
+
+test "a player who does as the captions say earns applause, and the best night is remembered" {
+  set_time_limit(120s)
+  tab = begin()
+  tab.set_frame_rate(5)
+  expect caption_of(tab).starts_with("A child needs only a nod.")
+  wait(3s)
+  hold_space(tab, 100ms)
+
+  // This is when the cook's third lamp lights.
+  wait(3100ms)
+  expect caption_of(tab).starts_with("On the third lamp, press")
+  hold_space(tab, 200ms)
+  wait(150ms)
+  hold_space(tab, 800ms)
+  wait(1200ms)
+  expect scene_of(tab) == at_rest
+
+  hold_space(tab, 4s)
+  expect caption_of(tab) == "He returned 2 bows, for 30 applause. That's your best night yet!"
+  tab.reload()
+  tab.press("space")
+  hold_space(tab, 4s)
+  expect caption_of(tab) == "He returned 0 bows, for 0 applause. Your best is 30."
 }

@@ -4,6 +4,7 @@ import ./rules/events { Event }
 import ./rules/game { Game }
 import ./rules/timeline { Timeline }
 import ./rules/toss { ticks_per_second }
+import ./saved
 
 // The button does nothing while a night is `ending`, so that a late press can't skip the tally.
 pub type Phase = title | playing | paused | ending | over
@@ -13,6 +14,7 @@ pub type Control = keyboard(Text) | pointer(Int)
 
 pub var phase = Phase.title
 pub var timeline = Timeline(Game {}, 0.0)
+pub var is_new_best = false
 
 // The ticks since the page opened, by which the scenery moves.
 pub var clock = 0
@@ -92,6 +94,9 @@ fn follow(events: [Event]) {
 action end_night() {
   restart if running
 
+  applause = @timeline.game.score.applause
+  @is_new_best = applause > saved.best_applause
+  saved.record_applause(applause)
   @phase = :ending
   await sleep(1200ms)
   @phase = :over

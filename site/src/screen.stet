@@ -2,6 +2,7 @@
 import browser
 import ./play
 import ./rules/night { Night }
+import ./saved
 import ./art/backdrop { backdrop }
 import ./art/cards { draw_ending, draw_pause, draw_prompt, draw_title }
 import ./art/picture { Picture, height }
@@ -57,7 +58,7 @@ fn draw_card(edit frame: Picture) {
     :title => draw_title(edit frame, play.clock)
     :playing => {}
     :paused => draw_pause(edit frame, play.timeline.is_held)
-    :ending | :over => draw_ending(edit frame, play.timeline.game)
+    :ending | :over => draw_ending(edit frame, play.timeline.game, saved.best_applause)
   }
 
   if play.phase == :over { draw_prompt(edit frame, "PRESS SPACE OR TAP TO PLAY AGAIN") }

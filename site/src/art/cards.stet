@@ -24,7 +24,7 @@ pub fn draw_pause(edit picture: Picture, is_mid_press: Bool) {
   )
 }
 
-pub fn draw_ending(edit picture: Picture, game: Game) {
+pub fn draw_ending(edit picture: Picture, game: Game, best_applause: Int) {
   draw_card(edit picture, 14, 126)
   write_centered(edit picture, "THE DISH IS DRY", 24, 2)
   tally = [
@@ -32,6 +32,7 @@ pub fn draw_ending(edit picture: Picture, game: Game) {
     ("GOLDFISH", Int(game.gifts.goldfish)),
     ("PETALS", Int(game.gifts.petals)),
     ("APPLAUSE", game.score.applause),
+    ("BEST NIGHT", best_applause),
   ]
 
   for row, (label, count) in tally { draw_tally_row(edit picture, label, count, 48 + 13 * row) }
@@ -40,7 +41,7 @@ pub fn draw_ending(edit picture: Picture, game: Game) {
 }
 
 table reputation(bows_returned: Size) -> Str {
-  0..=2   => "A RATHER DAMP KAPPA"
+  0..=2   => "A RATHER PARCHED KAPPA"
   3..=8   => "A KAPPA WHO MEANS WELL"
   9..=17  => "A POLITE KAPPA"
   18..=35 => "A VERY POLITE KAPPA"

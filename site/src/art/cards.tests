@@ -6,10 +6,11 @@ test "the ending tallies the night" {
   play(edit game, true, 20)
   play(edit game, false, 3000)
   var picture = Picture(216)
-  draw_ending(edit picture, game)
+  draw_ending(edit picture, game, 1250)
   expect shows(picture, "BOWS RETURNED          9", :ink)
   expect shows(picture, "GOLDFISH               1", :ink)
   expect shows(picture, "PETALS                 3", :ink)
   expect shows(picture, "APPLAUSE             890", :ink)
+  expect shows(picture, "BEST NIGHT          1250", :ink)
   expect shows(picture, "A POLITE KAPPA", :ink)
 }

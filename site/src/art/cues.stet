@@ -70,7 +70,7 @@ fn outcry(night: Night) -> Str? {
 // A lamp lights on each beat, and the bow comes on the beat after the last.
 fn draw_signal(edit picture: Picture, visit: Visit) {
   guest = visit.guest()
-  draw_bubble(edit picture, request_of(guest, visit.bows_made > 0), :cream)
+  draw_bubble(edit picture, request_of(guest, visit.is_second_bow()), :cream)
   for beat in 0..beats_per_signal {
     lit_for = visit.stage_age - beat * guest.beat
     radius = if 0 <= lit_for < 6 { 5.0 } else { 3.5 }
@@ -82,7 +82,7 @@ fn draw_signal(edit picture: Picture, visit: Visit) {
 // The meter fills with green as he answers, and until then its red drains with the guest's
 // patience.
 fn draw_wait(edit picture: Picture, visit: Visit) {
-  draw_bubble(edit picture, request_of(visit.guest(), visit.bows_made > 1), :cream)
+  draw_bubble(edit picture, request_of(visit.guest(), visit.is_second_bow()), :cream)
   bow = visit.bow()
   (x, y) = (guest_x - meter_width / 2, bubble_top + 16)
   picture.box(x - 1, y - 1, meter_width + 2, 9, :ink)

@@ -34,6 +34,10 @@ pub fn Visit.bow(self) -> Bow { bow_of(@guest(), round_of(@number)) }
 
 pub fn Visit.has_just_entered(self, stage: Stage) -> Bool { @stage == stage and @stage_age == 0 }
 
+pub fn Visit.is_second_bow(self) -> Bool {
+  @bows_made > (if @stage is :turning_back | :signaling { 0 } else { 1 })
+}
+
 // What a guest can see of the kappa.
 pub data Glance { bend: Int, is_upright: Bool, is_water_down: Bool }
 

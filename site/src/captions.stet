@@ -1,0 +1,29 @@
+// The line under the picture. In the first round it teaches the game, a guest at a time.
+import ./rules/guests { Guest, round_of }
+import ./rules/visit { Visit }
+
+pub fn caption_for(visit: Visit) -> Text {
+  guest = visit.guest()
+  if visit.stage is :slighted | :apology {
+    return "He has kept {guest.title} waiting, and can't help bowing in apology."
+  }
+
+  if visit.is_second_bow() { return "Wait for it. She always bows twice." }
+  match round_of(visit.number) {
+    0 => lesson_from(guest)
+    1 => "Here is {guest.title} again, with a little less patience."
+    2..=3 => "Bows get longer as the night goes on. Toss before {guest.title} bows."
+    else => "It's late, and {guest.title} will hardly wait. Be down as the bow comes."
+  }
+}
+
+table lesson_from(guest: Guest) -> Str {
+  :child       => "A child needs only a nod. When she bows, press and let go."
+  :cook        => "On the third lamp, press briefly to toss. Then hold to bow, and let go to catch."
+  :dancer      => "A longer dip tosses higher. Reach the arrows, and bow until the bar is full."
+  :grandmother => "Grandmother has known him since he was an egg. Dip, let go, bow, catch."
+  :fox         => "The fox counts quickly. Every third bow without a spill raises the applause."
+  :monk        => "The monk takes his time. Don't toss too soon."
+  :wrestler    => "The wrestler wants a deep bow. Toss high, but don't dip so far that it pours."
+  :mayor       => "The mayor! Only a toss above the lanterns will last through this bow."
+}
