@@ -6,11 +6,12 @@ import ./play
 import ./saved
 import ./screen { Screen }
 
-type Shortcut = pause
+type Shortcut = pause | mute
 
 const commands: List<Command<Shortcut>> = [
   Command { id: :pause, label: "Pause", keys: "p" },
   Command { id: :pause, label: "Pause", keys: "escape" },
+  Command { id: :mute, label: "Mute", keys: "m" },
 ]
 
 var listener = shortcuts.Listener()
@@ -41,6 +42,7 @@ view Page() {
     <footer>
       <p role="status">{@caption}</p>
       <PauseButton/>
+      <MuteButton/>
     </footer>
   </main>
 }
@@ -56,6 +58,7 @@ fn press_key(event: KeyEvent) {
   shortcut = @listener.press(event, commands) else return
   match shortcut {
     :pause => play.toggle_pause(event.time_stamp)
+    :mute => saved.toggle_sound()
   }
 }
 
@@ -91,6 +94,18 @@ view PauseButton() {
     } else {
       <Icon name={icons.pause}/>
       "Pause"
+    }
+  </button>
+}
+
+view MuteButton() {
+  <button on.click={saved.toggle_sound()}>
+    if saved.is_muted {
+      <Icon name={icons.volume_x}/>
+      "Unmute"
+    } else {
+      <Icon name={icons.volume_2}/>
+      "Mute"
     }
   </button>
 }

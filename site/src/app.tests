@@ -159,3 +159,15 @@ test "a player who does as the captions say earns applause, and the best night i
   hold_space(tab, 4s)
   expect caption_of(tab) == "He returned 0 bows, for 0 applause. Your best is 30."
 }
+
+test "muting is remembered, and Space still bends him after a click on Mute" {
+  tab = begin()
+  tab.click("Mute")
+  hold_space(tab, 200ms)
+  wait(500ms)
+  expect scene_of(tab) == under_a_toss
+  tab.reload()
+  expect tab.is_visible("Unmute")
+  tab.press("m")
+  expect tab.is_visible("Mute")
+}

@@ -1,10 +1,12 @@
 // The game that's being played, and the one button that plays it.
+import ./music { notes_for }
 import ./rules/answer { model_holds }
 import ./rules/events { Event }
 import ./rules/game { Game }
 import ./rules/timeline { Timeline }
 import ./rules/toss { ticks_per_second }
 import ./saved
+import ./sound
 
 // The button does nothing while a night is `ending`, so that a late press can't skip the tally.
 pub type Phase = title | playing | paused | ending | over
@@ -37,6 +39,7 @@ fn demonstrate(time: F64) {
 }
 
 pub fn press(control: Control, time: F64) {
+  sound.wake()
   match @phase {
     :title | :over => begin_night(time)
     :playing => {
@@ -53,6 +56,7 @@ pub fn press(control: Control, time: F64) {
 }
 
 pub fn release(control: Control, time: F64) {
+  sound.wake()
   @held.swap_remove(control)
   if @phase == :playing and @held.is_empty() { follow(@timeline.set_button(false, time)) }
 }
@@ -89,6 +93,8 @@ task pause_when_left {
 
 fn follow(events: [Event]) {
   if events.has(:dried_up) { end_night() }
+  if saved.is_muted { return }
+  for note in events.flat_map(notes_for) { sound.play(note) }
 }
 
 action end_night() {
