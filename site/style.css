@@ -13,7 +13,12 @@
 
 :root, body, main { color: var(--cream); background: var(--ink); }
 
-main { display: grid; grid-template: minmax(0, 1fr) auto / minmax(0, 1fr); height: 100dvh; }
+main {
+  display: grid;
+  grid-template: minmax(0, 1fr) auto / minmax(0, 1fr);
+  height: 100dvh;
+  font: bold 1rem/1.35 ui-monospace, Menlo, Consolas, "DejaVu Sans Mono", monospace;
+}
 
 canvas { display: block; width: 100%; height: 100%; object-fit: contain; image-rendering: pixelated; }
 
@@ -28,13 +33,30 @@ canvas { display: block; width: 100%; height: 100%; object-fit: contain; image-r
   -webkit-tap-highlight-color: transparent;
 }
 
+/* A tall window has room for somewhere to put a thumb that doesn't hide the picture. */
+.pad {
+  display: none;
+  margin: 0.25rem 1rem 1.25rem;
+  padding: 1.25rem;
+  font-size: 1.25rem;
+  color: var(--ink);
+  text-align: center;
+  background: var(--gold);
+  box-shadow: 0 6px 0 var(--red);
+}
+
+.pad.held { translate: 0 6px; box-shadow: none; }
+
+@media (max-aspect-ratio: 3 / 5) {
+  .pad { display: block; }
+}
+
 footer {
   display: flex;
   gap: 0.5rem;
   align-items: center;
   justify-content: center;
   padding: 0.5rem max(1rem, 50vw - 33rem);
-  font: bold 1rem/1.35 ui-monospace, Menlo, Consolas, "DejaVu Sans Mono", monospace;
   border-top: 3px solid var(--indigo);
 }
 

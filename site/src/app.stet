@@ -80,7 +80,18 @@ view Stage() {
     on.contextmenu.prevent={}
   >
     <Screen/>
+    <div class="pad" class.held={play.phase == :playing and play.timeline.is_held}>
+      {pad_label(play.phase)}
+    </div>
   </div>
+}
+
+table pad_label(phase: play.Phase) -> Str {
+  :title   => "Begin"
+  :playing => "Hold to bend"
+  :paused  => "Go on"
+  :ending  => "Good night"
+  :over    => "Play again"
 }
 
 view PauseButton() {

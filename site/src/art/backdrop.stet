@@ -55,7 +55,7 @@ fn draw_far_bank(edit picture: Picture) {
     picture.box(x, y, 1 + window % 2, 1, color)
   }
 
-  draw(edit picture, pagoda(), Pose { x: 96.0, y: F64(hill_top(96) + 2) })
+  draw(edit picture, pagoda(), Pose { x: 186.0, y: F64(hill_top(186) + 2) })
   draw(edit picture, shrine_gate(), Pose { x: 0.0, y: F64(horizon + 5) })
 }
 
@@ -107,6 +107,9 @@ fn stall(awning: Color) -> List<Shape> {
     block(-40, -72, 3, 72, :red).inked(),
     block(37, -72, 3, 72, :red).inked(),
     block(-38, -22, 76, 22, :ink),
+    block(-34, -21, 68, 14, :indigo),
+    oval(0, -14, 5, 5, :cream),
+    oval(0, -14, 3, 3, awning),
     block(-42, -25, 84, 3, :cream).inked(),
     polygon([(-36, -90), (36, -90), (45, -73), (-45, -73)], :ink).inked(),
   ]
@@ -127,10 +130,10 @@ fn masks() -> List<Shape> {
 
 fn mask(x: F64, color: Color) -> List<Shape> {
   [
-    oval(x, -55, 5, 6, color).inked(),
-    block(x - 3.0, -57, 2, 2, :ink),
-    block(x + 1.0, -57, 2, 2, :ink),
-    block(x - 1.0, -52, 2, 1, :ink),
+    oval(x, -58, 5, 6, color).inked(),
+    block(x - 3.0, -60, 2, 2, :ink),
+    block(x + 1.0, -60, 2, 2, :ink),
+    block(x - 1.0, -55, 2, 1, :ink),
   ]
 }
 

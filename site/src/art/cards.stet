@@ -2,17 +2,23 @@
 import ../rules/game { Game }
 import ./font { announce, text_width, write }
 import ./motion { wave }
-import ./picture { Picture, pixel }
+import ./picture { Color, Picture, pixel }
 
 pub fn draw_title(edit picture: Picture, clock: Int) {
-  announce(edit picture, "THE VERY POLITE", 0, 10, :cream, scale: 2)
+  announce(edit picture, "THE VERY POLITE", 0, 9, :cream, scale: 2)
   for i, letter in ["K", "A", "P", "P", "A"] {
-    (x, y) = (32 * (i - 2), 31 + pixel(1.5 * wave(clock + 20 * (5 - i), 160)))
-    announce(edit picture, letter, x + 1, y + 2, :indigo, scale: 5)
-    announce(edit picture, letter, x, y, :green, scale: 5)
+    (x, y) = (35 * i - 85, 29 + pixel(1.5 * wave(clock + 20 * (5 - i), 160)))
+    draw_title_letter(edit picture, letter, x, y)
   }
 
   draw_prompt(edit picture, "PRESS SPACE OR TAP TO BEGIN")
+}
+
+// The letter is stamped several times over, to make it bold and give it a shadow and a lit edge.
+fn draw_title_letter(edit picture: Picture, letter: Str, x: Int, y: Int) {
+  for (down, color) in [(4, Color.indigo), (0, Color.cream), (1, Color.green), (2, Color.green)] {
+    for across in [0, 4] { write(edit picture, letter, x + across, y + down, color, 5) }
+  }
 }
 
 pub fn draw_pause(edit picture: Picture, is_mid_press: Bool) {

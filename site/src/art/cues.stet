@@ -37,7 +37,6 @@ table praise_from(guest: Guest) -> Str {
 }
 
 pub fn draw_cues(edit picture: Picture, game: Game) {
-  if game.night.is_over() { return }
   visit = game.night.visit
   match visit.stage {
     :signaling => draw_signal(edit picture, visit)

@@ -29,7 +29,7 @@ const bag: List<Shape> = [
   oval(0.5, 0, 8, 6.5, :cream).inked(),
 ]
 
-const bowl: List<Shape> = [dome(0, -7, 21, -17, :cream).inked(), dome(0, -5, 18, -13, :water)]
+const bowl: List<Shape> = [dome(0, -7, 19, -17, :cream).inked(), dome(0, -5, 17, -13, :water)]
 
 // The balloons that children are holding, and those that have got away.
 pub fn draw_balloons(edit picture: Picture, game: Game, clock: Int) {
@@ -83,7 +83,7 @@ pub fn draw_keepsakes(edit picture: Picture, game: Game, clock: Int) {
 
 // They go up with the water when it's tossed. When the dish is dry, somebody fetches them a bowl.
 fn home_of(night: Night) -> Pose {
-  if night.is_over() { return pose_at((F64(kappa_x - 32), F64(ground - 4))) }
+  if night.is_over() { return pose_at((F64(kappa_x - 33), F64(ground - 9))) }
   leading =
     night.water.tossed.first_where(drop => drop.rank == 0) else return posture_of(night).dish
   pose_at(flight_position(leading, night.now))

@@ -7,6 +7,7 @@ import ./fireworks { draw_fireworks, glint_at }
 import ./kappa_figure { draw_kappa }
 import ./keepsakes { draw_balloons, draw_keepsakes }
 import ./lights { draw_blossom, draw_lanterns, draw_river }
+import ./onlookers { draw_confetti, draw_onlookers }
 import ./picture { Picture }
 import ./scoreboard { draw_scoreboard }
 
@@ -16,6 +17,7 @@ pub fn draw_scene(edit picture: Picture, game: Game, clock: Int) {
   draw_blossom(edit picture, clock)
   draw_lanterns(edit picture, clock)
   draw_river(edit picture, clock)
+  draw_onlookers(edit picture, game.night.visit, clock)
   draw_puddle(edit picture, game.night.water.on_ground)
   draw_crowd(edit picture, game.night.visit, clock)
   draw_balloons(edit picture, game, clock)
@@ -23,6 +25,8 @@ pub fn draw_scene(edit picture: Picture, game: Game, clock: Int) {
   draw_pool(edit picture, game.night)
   draw_airborne_water(edit picture, game.night, glint_at(clock))
   draw_keepsakes(edit picture, game, clock)
-  draw_cues(edit picture, game)
   draw_scoreboard(edit picture, game)
+  if game.night.is_over() { return }
+  draw_confetti(edit picture, game.night.visit)
+  draw_cues(edit picture, game)
 }
