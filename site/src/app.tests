@@ -39,8 +39,8 @@ test "the title shows how it's done, and the press that begins the night doesn't
   tab = open_tab("/")
   tab.set_frame_rate(20)
 
-  // The cook bows from tick 383 to tick 397.
-  wait(6500ms)
+  // The cook bows from tick 176 to tick 190.
+  wait(3100ms)
   expect scene_of(tab) == bowing_beneath and tab.is_disabled("Pause")
   hold_space(tab, 600ms)
   wait(100ms)

@@ -3,6 +3,7 @@ import ./music { notes_for }
 import ./rules/answer { model_holds }
 import ./rules/events { Event }
 import ./rules/game { Game }
+import ./rules/night { Night }
 import ./rules/timeline { Timeline }
 import ./rules/toss { ticks_per_second }
 import ./saved
@@ -15,7 +16,7 @@ pub type Phase = title | playing | paused | ending | over
 pub type Control = keyboard(Text) | pointer(Int)
 
 pub var phase = Phase.title
-pub var timeline = Timeline(Game {}, 0.0)
+pub var timeline = demonstration(0.0)
 pub var is_new_best = false
 
 // The ticks since the page opened, by which the scenery moves.
@@ -30,12 +31,15 @@ pub fn advance_to(time: F64) {
   if @phase == :playing { follow(@timeline.advance_to(time)) }
 }
 
+// It skips the child, so that the first thing anyone sees is a toss, a bow and a catch.
+fn demonstration(time: F64) -> Timeline { Timeline(Game { night: Night(first_guest: 1) }, time) }
+
 fn demonstrate(time: F64) {
   _ = @timeline.advance_to(time)
   _ = @timeline.set_button(model_holds(@timeline.game.night.visit), time)
 
   // It only presses on a frame, so on a very slow screen even the demonstration can run dry.
-  if @timeline.game.night.is_over() { @timeline = Timeline(Game {}, time) }
+  if @timeline.game.night.is_over() { @timeline = demonstration(time) }
 }
 
 pub fn press(control: Control, time: F64) {
