@@ -1,4 +1,5 @@
 import test_tabs { BrowserTab, css, open_tab, role, wait }
+import ./art/picture { Color }
 
 with test_tabs
 
@@ -170,4 +171,36 @@ test "muting is remembered, and Space still bends him after a click on Mute" {
   expect tab.is_visible("Unmute")
   tab.press("m")
   expect tab.is_visible("Mute")
+}
+
+// The canvas's color at a point of the picture, which has to be one of the eight.
+fn color_at(tab: BrowserTab, x: Int, y: Int) -> Color {
+  box = tab.bounding_box(css("canvas"))
+  scale = box.height / 270.0
+  seen = tab.color_at(css("canvas"), box.width / 2.0 + scale * F64(x), scale * (F64(y) + 0.5))
+  Color.all.first_where(
+    color => (color.r, color.g, color.b, 255) == (seen.r, seen.g, seen.b, seen.a)
+  ) else panic("the canvas has a ninth color")
+}
+
+fn dish_deck_and_card(tab: BrowserTab) -> List<Color> {
+  [color_at(tab, -54, 171), color_at(tab, -24, 248), color_at(tab, -70, 130)]
+}
+
+test "the canvas shows the water leave the dish for the deck, and then the tally" {
+  tab = begin()
+  wait(100ms)
+  expect dish_deck_and_card(tab) == [:water, :indigo, :indigo]
+  hold_space(tab, 380ms)
+  wait(1s)
+  expect dish_deck_and_card(tab) == [:cream, :indigo, :indigo]
+  hold_space(tab, 4s)
+  expect dish_deck_and_card(tab)[1..] == [:water, :gold]
+}
+
+test "pressing things at random breaks nothing" {
+  set_time_limit(120s)
+  tab = begin()
+  tab.set_frame_rate(2)
+  tab.run_random_steps(30)
 }

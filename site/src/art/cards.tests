@@ -14,3 +14,10 @@ test "the ending tallies the night" {
   expect shows(picture, "BEST NIGHT          1250", :ink)
   expect shows(picture, "A POLITE KAPPA", :ink)
 }
+
+test "every reputation can be lettered, and fits its ribbon" {
+  words = reputation(each(0, 3, 9, 18, 36, 63))
+  var picture = Picture(216)
+  write_centered(edit picture, words, 0, 1)
+  expect text_width(words) <= 184
+}

@@ -121,8 +121,8 @@ fn draw_aim(edit picture: Picture, night: Night) {
 }
 
 fn draw_arrows(edit picture: Picture, y: Int, color: Color) {
-  arrow = polygon([(-20, -6), (-10, 0), (-20, 6)], color).inked()
+  arrow = [polygon([(-20, -6), (-10, 0), (-20, 6)], color).inked()]
   for facing in [1.0, -1.0] {
-    draw(edit picture, [arrow], Pose { x: F64(kappa_x), y: F64(y), facing })
+    draw(edit picture, arrow, Pose { x: F64(kappa_x), y: F64(y), facing })
   }
 }
