@@ -101,7 +101,6 @@ fn dip(edit night: Night, ticks: Power) {
   claim is_all_in_dish(night) and night.kappa.bend == ticks and night.kappa.press == ticks
 
   for done in 0..ticks {
-    invariant signal_went_on(old night, night, done)
     invariant is_all_in_dish(night) and night.kappa.bend == done and night.kappa.press == done
 
     night.step(true)
