@@ -204,3 +204,26 @@ test "pressing things at random breaks nothing" {
   tab.set_frame_rate(2)
   tab.run_random_steps(30)
 }
+
+test "a short pause shows its card, and takes no time from the night" {
+  tab = begin()
+
+  // This toss starts to land after 68 ticks, which is 1,133 ms.
+  hold_space(tab, 110ms)
+  wait(800ms)
+  tab.press("p")
+  wait(500ms)
+  expect color_at(tab, 90, 50) == :cream
+  tab.press("p")
+  wait(100ms)
+  expect scene_of(tab) == under_a_toss
+}
+
+test "a key that's still held at the end doesn't skip the tally, and no applause is no record" {
+  tab = begin()
+  tab.set_frame_rate(5)
+  tab.key_down("space")
+  wait(6s)
+  tab.key_repeat("space")
+  expect caption_of(tab) == "He returned 0 bows, for 0 applause. Your best is 0."
+}

@@ -52,3 +52,9 @@ test "however the button is pressed, the night ends once" (presses: List<(u8, u8
 
   expect endings == 1 and game.night.water.on_ground == 60 and game.gifts.rides.is_empty()
 }
+
+test "keeping a guest waiting resets the multiplier, even before the apology" {
+  var game = model_game(8, :signaling)
+  while game.night.visit.stage != :slighted { play(edit game, false, 1) }
+  expect game.night.water.in_dish == 60 and game.score.multiplier() == 1
+}
