@@ -41,6 +41,16 @@ pub fn Night.step(edit self, is_held: Bool) {
     (old @water.tossed).has(drop) or (not is_held and toss_for(old @kappa.press) == drop.toss)
   }
 
+  // Outside an apology, a dip always tosses all that's in the dish.
+  claim if not is_held
+      and old @visit.stage != :apology
+      and toss_for(old @kappa.press) is some(toss) {
+    @water.has_just_thrown(old @water.in_dish, toss, @now)
+  }
+
+  // Nothing that happens later makes a drop come down early or late.
+  claim every drop in old @water.tossed { @water.tossed.has(drop) == (drop.lands_at > @now) }
+
   // He loses nothing while the dish is level, and never gets back what he has lost.
   claim @kappa.is_tipped() or @water.kept() == old @water.kept()
   claim @water.on_ground >= old @water.on_ground

@@ -3,6 +3,7 @@ import ./playing { bowed_to_by, hold, rest, rest_until, toss_and_bow }
 const child = 0
 const cook = 1
 const grandmother = 3
+const monk = 5
 const mayor = 7
 
 test "a child needs only a nod" {
@@ -110,4 +111,18 @@ test "the same press gives the same toss, whenever it comes" (press: Dip, guest:
   expected = shower_after(Night(), press)
   caught_at = expected.find(60) else panic("the water never came down")
   expect shower_after(later, press)[..=caught_at] == expected[..=caught_at]
+}
+
+test "a dish that has been spilled from is tossed just as a full one is" {
+  (left, press) = (each(1, 20, 39, 59), each(1, 17, 18, 24))
+
+  // The monk is slow enough to leave time for all this before an apology.
+  var night = Night(first_guest: monk)
+  while night.water.in_dish > left { night.step(true) }
+  rest(edit night, 8)
+  while not night.water.tossed.is_empty() { night.step(false) }
+  expect night.water.in_dish == left
+
+  expected = shower_after(Night(), press).map(caught => min(caught, left))
+  expect shower_after(night, press) == expected
 }

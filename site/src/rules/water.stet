@@ -29,6 +29,10 @@ pub type Water {
 }
   // Every drop is in the dish, in the air or on the ground.
   claim @in_dish + (@tossed.size + @spilled.size) + @on_ground == all_drops
+  // Nothing but its toss and its place in the shower decides how long a drop stays up.
+  claim every drop in @tossed {
+    drop.lands_at == drop.left_at + drop.toss.air_time() + drop.rank * shower_time / all_drops
+  }
 
 pub fn Water.new() -> Water {
   Water { in_dish: all_drops, tossed: [], spilled: [], on_ground: 0 }
@@ -42,9 +46,19 @@ pub fn Water.kept(self) -> Int { @in_dish + @tossed.size }
 // A dish that's only waiting for its water to come down isn't dry.
 pub fn Water.is_dry(self) -> Bool { @in_dish == 0 and @in_air() == 0 }
 
+// The last `drops` in the air are one whole shower, which has only just left.
+pub spec fn Water.has_just_thrown(self, drops: Int, toss: Toss, now: Int) -> Bool {
+  first = @tossed.size - drops
+  first >= 0 and every i in first..@tossed.size {
+    @tossed[i].toss == toss and @tossed[i].rank == i - first and @tossed[i].left_at == now
+  }
+}
+
 // Throws all that's in the dish.
 pub fn Water.throw(edit self, toss: Toss, bend: Bend, now: Int) {
   claim @in_dish == 0 and @kept() == old @kept()
+  claim @tossed[..old @tossed.size] == old @tossed
+  claim @has_just_thrown(old @in_dish, toss, now)
 
   first_lands_at = now + toss.air_time()
   @tossed.append(List.filled_by(@in_dish, rank => Tossed {
@@ -63,6 +77,9 @@ pub fn Water.step(edit self, kappa: Kappa, now: Int) {
   // Spilled water never comes back, and none is spilled unless the dish is tipped.
   claim @on_ground >= old @on_ground and @kept() <= old @kept()
   claim kappa.is_tipped() or @kept() == old @kept()
+
+  // A drop comes down just when it's due.
+  claim @tossed == (old @tossed).filter(drop => drop.lands_at > now)
 
   @soak_ground(now)
   @land(kappa.is_tipped(), now)
