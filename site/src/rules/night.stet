@@ -1,8 +1,8 @@
 // A night at the festival. All that happens in it follows from the ticks on which the button is
 // held.
-import ./kappa { Kappa }
+import ./kappa { Kappa, full_bend }
 import ./toss { toss_for }
-import ./visit { Glance, Visit }
+import ./visit { Glance, Visit, apology_time }
 import ./water { Water, all_drops }
 
 pub type Night {
@@ -12,8 +12,17 @@ pub type Night {
   pub readonly visit: Visit,
   pub readonly bows_returned: Size,
 }
+  claim every drop in @water.tossed { drop.left_at <= @now and 0 <= drop.rank < all_drops }
   // A signal never begins while he's busy.
   claim if @visit.has_just_entered(:signaling) { @kappa.is_upright() and @water.tossed.is_empty() }
+  // Whatever is pressed, a guest only waits past their patience for an answer that's under way.
+  claim if @visit.stage == :bowing {
+    @visit.stage_age - @visit.bow().patience < @visit.answered_for < @visit.bow().hold
+  }
+  // Nothing cuts an apology short, or draws it out.
+  claim if @visit.stage == :apology {
+    @kappa.bend >= min(@visit.stage_age, full_bend) and @visit.stage_age < apology_time
+  }
 
 pub fn Night.new(first_guest: Size = 0) -> Night {
   Night {
@@ -55,6 +64,19 @@ pub fn Night.step(edit self, is_held: Bool) {
   claim @kappa.is_tipped() or @water.kept() == old @water.kept()
   claim @water.on_ground >= old @water.on_ground
 
+  // He's too polite to leave a bow unanswered. It's owed until he returns it or apologizes, and
+  // until then the guest neither leaves nor bows again.
+  claim if old @visit.is_owed_a_bow() {
+    still_owes(old self, self) or returns_the_bow(old self, self) or apologizes(old self, self)
+  }
+
+  // Only an answer that's deep enough for long enough, without a break, counts as one.
+  claim if @now > old @now and @visit.stage == :bowing {
+    @visit.answered_for == ticks_answered(old self, self)
+  }
+
+  claim @bows_returned == old @bows_returned + (if returns_the_bow(old self, self) { 1 } else { 0 })
+
   if @is_over() { return }
   @now += 1
   if @kappa.step(is_held or @visit.stage == :apology) is some(toss) {
@@ -69,4 +91,23 @@ pub fn Night.step(edit self, is_held: Bool) {
   })
 
   if @visit.has_just_entered(:pleased) { @bows_returned += 1 }
+}
+
+spec fn still_owes(before: Night, after: Night) -> Bool {
+  after.visit.is_owed_a_bow()
+    and after.visit.number == before.visit.number
+    and after.visit.bows_made == before.visit.bows_made
+}
+
+spec fn ticks_answered(before: Night, after: Night) -> Int {
+  is_answering = before.visit.stage == :bowing and after.kappa.bend >= before.visit.bow().depth
+  if is_answering { before.visit.answered_for + after.now - before.now } else { 0 }
+}
+
+spec fn returns_the_bow(before: Night, after: Night) -> Bool {
+  ticks_answered(before, after) == before.visit.bow().hold
+}
+
+spec fn apologizes(before: Night, after: Night) -> Bool {
+  before.visit.stage == :apology and after.kappa.bend == full_bend
 }

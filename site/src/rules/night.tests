@@ -1,4 +1,6 @@
+import ./guests { guest_at }
 import ./playing { bowed_to_by, hold, rest, rest_until, toss_and_bow }
+import ./visit { Stage }
 
 const child = 0
 const cook = 1
@@ -125,4 +127,29 @@ test "a dish that has been spilled from is tossed just as a full one is" {
 
   expected = shower_after(Night(), press).map(caught => min(caught, left))
   expect shower_after(night, press) == expected
+}
+
+test "every guest in every round gets an apology for each bow that's ignored" {
+  number = each(0..64)
+  var night = Night(first_guest: number), stages = List<Stage>()
+  while night.visit.number == number {
+    night.step(false)
+    if night.visit.stage_age == 0 { stages.push(night.visit.stage) }
+  }
+
+  ignored: List<Stage> = [:signaling, :bowing, :slighted, :apology]
+  if guest_at(number) == :grandmother {
+    expect stages == ignored + [:turning_back] + ignored + [:arriving] and night.water.kept() == 36
+  } else {
+    expect stages == ignored + [:arriving] and night.water.kept() == 48
+  }
+}
+
+test "the button does nothing during an apology" (presses: [Bool; 60]) {
+  var night = bowed_to_by(mayor)
+  rest_until(edit night, :apology)
+  var untouched = copy night
+  rest(edit untouched, 60)
+  for is_held in presses { night.step(is_held) }
+  expect night == untouched
 }

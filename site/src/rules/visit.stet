@@ -38,6 +38,9 @@ pub fn Visit.is_second_bow(self) -> Bool {
   @bows_made > (if @stage is :turning_back | :signaling { 0 } else { 1 })
 }
 
+// The guest has bowed, and he has yet to bow back.
+pub spec fn Visit.is_owed_a_bow(self) -> Bool { @stage is :bowing | :slighted | :apology }
+
 // What a guest can see of the kappa.
 pub data Glance { bend: Int, is_upright: Bool, is_water_down: Bool }
 
