@@ -15,6 +15,11 @@ pub type Night {
   claim every drop in @water.tossed { drop.left_at <= @now and 0 <= drop.rank < all_drops }
   // A signal never begins while he's busy.
   claim if @visit.has_just_entered(:signaling) { @kappa.is_upright() and @water.tossed.is_empty() }
+  // Nobody makes a bow too many.
+  claim @visit.bows_made <= @visit.guest().bows
+  claim if @visit.stage is :arriving | :turning_back | :signaling {
+    @visit.bows_made < @visit.guest().bows
+  }
   // Whatever is pressed, a guest only waits past their patience for an answer that's under way.
   claim if @visit.stage == :bowing {
     @visit.stage_age - @visit.bow().patience < @visit.answered_for < @visit.bow().hold
@@ -63,6 +68,27 @@ pub fn Night.step(edit self, is_held: Bool) {
   // He loses nothing while the dish is level, and never gets back what he has lost.
   claim @kappa.is_tipped() or @water.kept() == old @water.kept()
   claim @water.on_ground >= old @water.on_ground
+
+  // A guest bows just when their signal has run its full length, and each bow is counted.
+  claim if @now > old @now {
+    @visit.has_just_entered(:bowing) == (old @visit).is_about_to_bow()
+  }
+
+  claim if @visit.stage == :signaling and @visit.stage_age > 0 {
+    old @visit.stage == :signaling and @visit.stage_age - old @visit.stage_age == @now - old @now
+  }
+
+  claim if @now > old @now and @visit.number == old @visit.number {
+    @visit.bows_made
+      == old @visit.bows_made + (if @visit.has_just_entered(:bowing) { 1 } else { 0 })
+  }
+
+  // The grandmother leaves after two bows, and anyone else after one. Then it's the next in line.
+  claim if @visit.number != old @visit.number {
+    old @visit.bows_made == (if (old @visit).guest() == :grandmother { 2 } else { 1 })
+      and @visit.number == old @visit.number + 1
+      and @visit.bows_made == 0
+  }
 
   // He's too polite to leave a bow unanswered. It's owed until he returns it or apologizes, and
   // until then the guest neither leaves nor bows again.

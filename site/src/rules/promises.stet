@@ -14,7 +14,9 @@ pub fn are_tossed_alike(one: Night, other: Night, rank: Size) -> Bool {
 }
 
 fn can_toss(night: Night, rank: Size) -> Bool {
-  1 <= night.kappa.press <= longest_dip and night.visit.stage != :apology and rank < night.water.in_dish
+  1 <= night.kappa.press <= longest_dip
+    and night.visit.stage != :apology
+    and rank < night.water.in_dish
 }
 
 // How high this drop of the dish goes if the button is let go now, and for how many ticks.
@@ -41,6 +43,7 @@ pub fn wait_out_stage(edit night: Night) {
     invariant if done > 0 and stage != :apology {
       night.kappa.press == 0 and night.kappa.bend <= max(full_bend - done, 0)
     }
+
     invariant done < longest_flight or stage == :bowing
 
     night.step(false)

@@ -38,6 +38,10 @@ pub fn Visit.is_second_bow(self) -> Bool {
   @bows_made > (if @stage is :turning_back | :signaling { 0 } else { 1 })
 }
 
+pub spec fn Visit.is_about_to_bow(self) -> Bool {
+  @stage == :signaling and @stage_age + 1 >= @bow().warning
+}
+
 // The guest has bowed, and he has yet to bow back.
 pub spec fn Visit.is_owed_a_bow(self) -> Bool { @stage is :bowing | :slighted | :apology }
 
