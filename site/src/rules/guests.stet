@@ -24,6 +24,9 @@ pub const time_to_notice = 30
 pub const time_to_press_again = 10
 const time_to_rise = 18
 
+// A nod is a press of this many ticks.
+pub const nod_time = 3
+
 pub fn round_of(number: Size) -> Size { number / guests_per_round }
 
 // The guest at this place in the line, counting from 0. Each round ends with the mayor, and strides
@@ -42,6 +45,10 @@ pub data Bow { depth: Bend, hold: Int, warning: Int, patience: Int }
 
 // As the night goes on, the guests wait less, and the adults expect longer bows.
 pub fn bow_of(guest: Guest, round: Size) -> Bow {
+  // In every round, a child needs only a nod, and the mayor's bow outlasts any low toss.
+  claim if guest == :child { result.depth <= nod_time and result.hold == 1 }
+  claim if guest == :mayor { result.toss_needed().is_high() }
+
   formality = if guest == :child { 0 } else { 4 * min(round, 6) }
   Bow {
     depth: guest.depth,
@@ -49,6 +56,16 @@ pub fn bow_of(guest: Guest, round: Size) -> Bow {
     warning: guest.beat * beats_per_signal,
     patience: patience_in(round),
   }
+}
+
+pub proof fn no_round_is_easier_than_the_last(guest: Guest, earlier: Size, later: Size) {
+  require earlier <= later
+  claim bow_of(guest, later).depth == bow_of(guest, earlier).depth
+  claim bow_of(guest, later).hold >= bow_of(guest, earlier).hold
+  claim bow_of(guest, later).patience <= bow_of(guest, earlier).patience
+
+  // From the seventh on they're all alike, so a test of that one covers the rest.
+  claim if earlier >= 6 { bow_of(guest, later) == bow_of(guest, earlier) }
 }
 
 table patience_in(round: Size) -> Int {

@@ -1,15 +1,14 @@
 import ./guests { guest_at }
-import ./playing { bowed_to_by, hold, rest, rest_until, toss_and_bow }
+import ./playing { bowed_to_by, hold, rest, rest_until, toss_and_bow, turn_of }
 import ./visit { Stage }
 
-const child = 0
 const cook = 1
 const grandmother = 3
 const monk = 5
 const mayor = 7
 
-test "a child needs only a nod" {
-  var night = bowed_to_by(child)
+test "a child needs only a nod, in every round" {
+  var night = bowed_to_by(turn_of(:child, each(0..8)))
   hold(edit night, 3)
   expect night.visit.stage == :pleased
   rest(edit night, 100)
@@ -40,6 +39,20 @@ test "the mayor needs a toss above the lanterns, however soon the bow follows it
   toss_and_bow(edit night, dip, gap: each(1..=10))
   rest(edit night, 150)
   expect (night.water.on_ground == 0) == (dip >= 18)
+}
+
+test "in every round, a toss that leaves him just time to get down for the mayor has to be high" {
+  (round, dip) = (each(0..8), each(1..=24))
+  var night = Night(first_guest: turn_of(:mayor, round))
+  rest_until(edit night, :signaling)
+
+  // He signals for 120 ticks, and it takes 40 to get down.
+  rest(edit night, 120 - 40 - 1 - dip)
+  hold(edit night, dip)
+  rest(edit night, 1)
+  while night.visit.stage is :signaling | :bowing and not night.is_over() { night.step(true) }
+  rest(edit night, 150)
+  expect (night.bows_returned == 1 and night.water.in_dish == 60) == (dip >= 18)
 }
 
 test "the grandmother bows twice, whether or not her first bow is answered" (is_answered: Bool) {

@@ -1,6 +1,7 @@
 // Ways for a test to play a night.
 import ./answer { model_holds }
 import ./game { Game }
+import ./guests { Guest, guest_at }
 import ./night { Night }
 import ./visit { Stage }
 
@@ -19,6 +20,13 @@ pub fn rest_until(edit night: Night, stage: Stage) {
   }
 
   panic("the visit never got to {stage.name}")
+}
+
+// The place in the line at which this guest comes in this round.
+pub fn turn_of(guest: Guest, round: Size) -> Size {
+  var number: Size = 8 * round
+  while guest_at(number) != guest { number += 1 }
+  number
 }
 
 // The night at the moment when the guest at this place in the line bows.

@@ -1,6 +1,7 @@
 // Rules that take more than one tick or one night to state. Each function here acts out a rule, and
 // claims how that ends. The page never calls them.
-import ./kappa { full_bend }
+import ./guests { nod_time }
+import ./kappa { brim, full_bend }
 import ./night { Night }
 import ./toss { longest_dip, ticks_per_second }
 
@@ -49,4 +50,84 @@ pub fn wait_out_stage(edit night: Night) {
     night.step(false)
     if night.is_over() or night.visit.stage != stage { return }
   }
+}
+
+// In any round, a nod pleases the child, and all the water stays in the dish.
+pub fn nod_to_child(edit night: Night) {
+  require night.visit.guest() == :child and night.visit.has_just_entered(:bowing)
+  require night.kappa.is_upright() and night.water.in_dish > 0 and night.water.tossed.is_empty()
+  claim night.bows_returned == old night.bows_returned + 1
+  claim night.water.in_dish == old night.water.in_dish
+
+  for done in 0..nod_time {
+    invariant night.kappa.bend == done and night.visit.number == old night.visit.number
+    invariant night.water.in_dish == old night.water.in_dish and night.water.tossed.is_empty()
+    invariant night.bows_returned
+      == old night.bows_returned + (if done == nod_time { 1 } else { 0 })
+    invariant if done < nod_time {
+      night.visit.stage == :bowing and night.visit.stage_age == done
+    }
+
+    night.step(true)
+  }
+}
+
+// In any round, however the button is pressed, the mayor isn't answered without a spill unless some
+// water has gone above the lanterns.
+pub fn pleases_mayor_with_low_tosses(take night: Night, button: [Bool]) -> Bool {
+  require night.visit.guest() == :mayor and night.visit.has_just_entered(:signaling)
+  require night.water.in_dish > 0
+  claim not result
+
+  for is_held in button {
+    invariant will_be_caught_out(night)
+
+    if not step_with_low_tosses(edit night, is_held) { return false }
+    if night.visit.stage is not :signaling | :bowing { return night.visit.stage == :pleased }
+  }
+
+  false
+}
+
+// Returns false if this tick spills a drop or tosses one high.
+fn step_with_low_tosses(edit night: Night, is_held: Bool) -> Bool {
+  proved require will_be_caught_out(night)
+  claim if result { will_be_caught_out(night) or night.visit.stage == :slighted }
+
+  before = copy night
+  night.step(is_held)
+  if night.water.kept() < before.water.kept() { return false }
+  if night.water.tossed.any(drop => drop.toss.is_high()) { return false }
+
+  // The drop that will catch him out is the first of a new toss, or else the same one as before.
+  prove if before.water.in_dish > 0 and night.water.in_dish == 0 {
+    first = night.water.tossed[night.water.tossed.size - before.water.in_dish]
+    first.lands_at <= earliest_finish(night)
+  }
+
+  prove if before.water.in_dish == 0 and night.water.in_dish == 0 {
+    night.water.tossed == before.water.tossed
+  }
+
+  true
+}
+
+// The mayor is waiting. A tipped dish pours within three ticks, so with water in it he's at most
+// two past the brim. Otherwise, some drop is due before he can have finished his bow.
+spec fn will_be_caught_out(night: Night) -> Bool {
+  (kappa, visit) = (night.kappa, night.visit)
+  visit.guest() == :mayor
+    and visit.stage is :signaling | :bowing
+    and (visit.stage == :signaling or visit.answered_for == 0 or kappa.bend == full_bend)
+    and if night.water.in_dish > 0 {
+      kappa.bend <= brim + (if kappa.press == 0 { 0 } else { (kappa.press - 1) % 3 })
+    } else {
+      any drop in night.water.tossed { drop.lands_at <= earliest_finish(night) }
+    }
+}
+
+// The tick on which the bow would be done, if the button were held from now on.
+spec fn earliest_finish(night: Night) -> Int {
+  answered_for = if night.visit.stage == :bowing { night.visit.answered_for } else { 0 }
+  night.now + full_bend - night.kappa.bend + night.visit.bow().hold - max(answered_for, 1)
 }
