@@ -4,12 +4,16 @@ import ./kappa { full_bend, spring_speed }
 import ./night { Night }
 import ./toss { Power, Toss }
 import ./visit { Visit }
+import ./water { longest_flight }
 
 // Wait, dip, let go for `time_to_press_again`, and then bow, each for this many ticks.
 pub data Answer { wait: Int, dip: Power, bow: Int }
 
 // It's timed to reach its depth just as the guest bows.
 pub fn answer_to(bow: Bow) -> Answer {
+  claim terminates
+  claim never panics
+
   dip = bow.toss_needed().power
   Answer {
     wait: bow.warning - bow.depth - time_to_press_again - dip,
@@ -37,6 +41,7 @@ pub fn give_answer(edit night: Night) {
   require night.visit.has_just_entered(:signaling) and night.water.in_dish > 0
   claim night.bows_returned == old night.bows_returned + 1
   claim night.water.in_dish == old night.water.in_dish
+  claim terminates
 
   answer = answer_to(night.visit.bow())
   wait_upright(edit night, answer.wait)
@@ -158,6 +163,12 @@ fn rise_and_catch(edit night: Night) {
   while not night.water.tossed.is_empty() {
     spec done = night.now - old night.now
 
+    decreases longest_flight - done
+    invariant every drop in night.water.tossed {
+      night.now < drop.lands_at < old night.now + longest_flight
+    }
+
+    invariant night.water.in_dish == 0 or night.kappa.press == 0
     invariant night.water.kept() == old night.water.kept()
     invariant night.bows_returned == old night.bows_returned
     invariant night.water.tossed.is_empty()

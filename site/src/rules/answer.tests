@@ -1,6 +1,5 @@
 import ./playing { hold, rest, rest_until }
 
-// The proof says nothing of an answer that never ends, or of a guest who never signals.
 test "ten whole rounds can be played without a spill" {
   var night = Night()
   for _ in 0..90 {

@@ -41,7 +41,7 @@ pub fn guest_at(number: Size) -> Guest {
 
 // One bow that has to be answered. The guest signals for `warning` ticks, bows, and then waits
 // `patience` ticks for the kappa to reach `depth`, where he has to stay for `hold` ticks.
-pub data Bow { depth: Bend, hold: Int, warning: Int, patience: Int }
+pub data Bow { depth: Bend, hold: Size, warning: Size, patience: Size }
 
 // As the night goes on, the guests wait less, and the adults expect longer bows.
 pub fn bow_of(guest: Guest, round: Size) -> Bow {
@@ -79,5 +79,8 @@ table patience_in(round: Size) -> Int {
 
 // The lowest toss that leaves a person time to make this bow beneath it.
 pub fn Bow.toss_needed(self) -> Toss {
+  claim terminates
+  claim never panics
+
   weakest_toss(time_to_press_again + @depth + @hold + time_to_rise)
 }

@@ -4,6 +4,7 @@ import ./guests { nod_time }
 import ./kappa { brim, full_bend }
 import ./night { Night }
 import ./toss { longest_dip, ticks_per_second }
+import ./water { longest_flight }
 
 // Take any two nights, whoever is bowing and however much has been spilled. If the same dip ends in
 // both, then drop for drop, the water goes as high and stays up as long.
@@ -27,9 +28,6 @@ fn flight_on_release(take night: Night, rank: Size) -> (Int, Int) {
   drop = night.water.tossed[night.water.tossed.size - thrown + rank]
   (drop.toss.height(), drop.lands_at - night.now)
 }
-
-// No drop stays up for this many ticks.
-const longest_flight = 4 * ticks_per_second
 
 // A night never gets stuck. With the button left alone, any stage of a visit ends within seven
 // seconds, so a guest who has arrived does signal, and one who was slighted does get an apology.

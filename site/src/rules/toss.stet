@@ -45,6 +45,8 @@ pub fn Toss.height(self) -> Int {
 pub fn weakest_toss(ticks: Int) -> Toss {
   claim result.air_time() >= ticks or result.power == full_power
   claim result.power == 1 or Toss { power: result.power - 1 }.air_time() < ticks
+  claim terminates
+  claim never panics
 
   var power: Power = 1
   while power < full_power and Toss { power }.air_time() < ticks { power += 1 }

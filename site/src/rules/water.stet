@@ -8,6 +8,9 @@ pub const all_drops = 60
 // costs a few drops and not the lot.
 pub const shower_time = 40
 
+// No drop stays up for this many ticks.
+pub const longest_flight = 240
+
 // A spilled drop takes this many ticks to reach the ground.
 pub const fall_time = 22
 
