@@ -7,6 +7,12 @@ import ./score { Score }
 pub data Game { night: Night = Night(), gifts: Gifts = Gifts {}, score: Score = Score {} }
 
 pub fn Game.step(edit self, is_held: Bool) -> List<Event> {
+  // The night gets the button just as it is, so all that's proved of a night holds in a game.
+  claim (old @night).after_tick(is_held) == @night
+
+  // The page hears that the night has ended on the tick that it does, and on no other.
+  claim result.has(:dried_up) == (@night.is_over() and not (old @night).is_over())
+
   // A goldfish stays for good.
   claim @gifts.goldfish >= old @gifts.goldfish
 

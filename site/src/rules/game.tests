@@ -58,3 +58,9 @@ test "keeping a guest waiting resets the multiplier, even before the apology" {
   while game.night.visit.stage != :slighted { play(edit game, false, 1) }
   expect game.night.water.in_dish == 60 and game.score.multiplier() == 1
 }
+
+test "a game can be played for ten rounds without a spill" {
+  game = model_game(80, :signaling)
+  expect game.night.bows_returned == 90 and game.night.water.in_dish == 60
+  expect game.gifts.goldfish == 10
+}

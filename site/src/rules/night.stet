@@ -119,6 +119,14 @@ pub fn Night.step(edit self, is_held: Bool) {
   if @visit.has_just_entered(:pleased) { @bows_returned += 1 }
 }
 
+// The night a tick later, for claims, which can't call `step`. To a proof, this is none if the step
+// doesn't return, as when the count of ticks overflows.
+pub fn Night.after_tick(self, is_held: Bool) -> Night? {
+  var night = copy self
+  night.step(is_held)
+  night
+}
+
 spec fn still_owes(before: Night, after: Night) -> Bool {
   after.visit.is_owed_a_bow()
     and after.visit.number == before.visit.number

@@ -51,6 +51,7 @@ pub fn play(edit game: Game, is_held: Bool, ticks: Int) {
 pub fn model_game(number: Int, stage: Stage) -> Game {
   var game = Game {}
   while game.night.visit.number != number or game.night.visit.stage != stage {
+    if game.night.is_over() { panic("the model answer ran dry") }
     _ = game.step(model_holds(game.night.visit))
   }
 
