@@ -16,7 +16,18 @@ pub type Event =
   | got_goldfish
   | dried_up
 
+pub spec fn is_high_toss(event: Event) -> Bool { event is :tossed(drop) and drop.toss.is_high() }
+
 pub fn events_between(before: Night, after: Night) -> List<Event> {
+  claim result.has(:dried_up) == after.is_over()
+  claim every event in result {
+    if event is :tossed(drop) { drop.lands_at > after.now }
+  }
+
+  spec is_high =
+    after.water.tossed.last() is some(last) and last.left_at == after.now and last.toss.is_high()
+  claim result.count(is_high_toss) == (if is_high { 1 } else { 0 })
+
   var events = List<Event>()
   if after.water.tossed.last() is some(drop) and drop.left_at == after.now {
     events.push(:tossed(drop))

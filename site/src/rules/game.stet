@@ -1,8 +1,9 @@
 // A night, with the applause and the gifts that it earns. Neither has any effect on the night.
-import ./events { Event, events_between }
+import ./events { Event, events_between, is_high_toss }
 import ./gifts { Gifts }
 import ./night { Night }
 import ./score { Score }
+import ./toss { high_power, longest_dip }
 
 pub data Game { night: Night = Night(), gifts: Gifts = Gifts {}, score: Score = Score {} }
 
@@ -12,6 +13,13 @@ pub fn Game.step(edit self, is_held: Bool) -> List<Event> {
 
   // The page hears that the night has ended on the tick that it does, and on no other.
   claim result.has(:dried_up) == (@night.is_over() and not (old @night).is_over())
+
+  // Each high toss fetches one gift, and nothing else does. None is lost on the way down.
+  claim @gifts.fetched()
+    == old @gifts.fetched() + (if tosses_high(old @night, is_held) { 1 } else { 0 })
+  claim if not (old @night).is_over() {
+    every ride in @gifts.rides { ride.drop.lands_at > @night.now }
+  }
 
   // A goldfish stays for good.
   claim @gifts.goldfish >= old @gifts.goldfish
@@ -23,10 +31,20 @@ pub fn Game.step(edit self, is_held: Bool) -> List<Event> {
 
   var events = events_between(before.night, @night)
   for _ in before.gifts.goldfish..@gifts.goldfish { events.push(:got_goldfish) }
-  for event in events {
+  for at, event in events {
+    invariant @gifts.fetched() == old @gifts.fetched() + events[..at].count(is_high_toss)
+    invariant every ride in @gifts.rides { ride.drop.lands_at > @night.now }
+
     @gifts.note(event, @night.now)
     @score.note(event)
   }
 
   events
+}
+
+spec fn tosses_high(night: Night, is_held: Bool) -> Bool {
+  not is_held
+    and high_power <= night.kappa.press <= longest_dip
+    and night.visit.stage != :apology
+    and night.water.in_dish > 0
 }

@@ -19,6 +19,9 @@ pub data Gifts {
   goldfish: Size = 0,
 }
 
+// The gifts that he has, or that are on their way down.
+pub spec fn Gifts.fetched(self) -> Int { @rides.size + @petals / petals_per_toss + @goldfish }
+
 pub fn Gifts.note(edit self, event: Event, now: Int) {
   claim @goldfish == old @goldfish
 
@@ -31,7 +34,7 @@ pub fn Gifts.note(edit self, event: Event, now: Int) {
 
 // A gift finds the dish even if it's tipped, so no goldfish ever ends up on the ground.
 pub fn Gifts.land(edit self, now: Int) {
-  claim @goldfish >= old @goldfish
+  claim @goldfish >= old @goldfish and @fetched() == old @fetched()
 
   landed = @rides.filter(ride => ride.drop.lands_at <= now)
   @rides.retain(ride => ride.drop.lands_at > now)

@@ -12,7 +12,9 @@ pub type Night {
   pub readonly visit: Visit,
   pub readonly bows_returned: Size,
 }
-  claim every drop in @water.tossed { drop.left_at <= @now and 0 <= drop.rank < all_drops }
+  claim every drop in @water.tossed {
+    drop.left_at <= @now < drop.lands_at and 0 <= drop.rank < all_drops
+  }
   // A signal never begins while he's busy.
   claim if @visit.has_just_entered(:signaling) { @kappa.is_upright() and @water.tossed.is_empty() }
   // Nobody makes a bow too many.
