@@ -3,6 +3,7 @@ import icons { Icon }
 import widgets/shortcuts { Command }
 import ./captions { caption_for }
 import ./play
+import ./rules/timeline { to_micros }
 import ./saved
 import ./screen { Screen }
 
@@ -54,10 +55,13 @@ fn is_game_key(event: KeyEvent) -> Bool { event.key is " " | "ArrowDown" }
 fn press_key(event: KeyEvent) {
   if is_game_key(event) { event.prevent_default() }
   if event.repeat { return }
-  if is_game_key(event) { play.press(:keyboard(event.key), event.time_stamp) }
+  if is_game_key(event) {
+    play.press(:keyboard(event.key), to_micros(event.time_stamp))
+  }
+
   shortcut = @listener.press(event, commands) else return
   match shortcut {
-    :pause => play.toggle_pause(event.time_stamp)
+    :pause => play.toggle_pause(to_micros(event.time_stamp))
     :mute => saved.toggle_sound()
   }
 }
@@ -65,7 +69,7 @@ fn press_key(event: KeyEvent) {
 fn release_key(event: KeyEvent) {
   if not is_game_key(event) { return }
   event.prevent_default()
-  play.release(:keyboard(event.key), event.time_stamp)
+  play.release(:keyboard(event.key), to_micros(event.time_stamp))
 }
 
 // The whole stage is the button. With a handler for moves, it hears a release outside its edges
@@ -73,10 +77,12 @@ fn release_key(event: KeyEvent) {
 view Stage() {
   <div
     class="stage"
-    on.pointerdown={if event.button == 0 { play.press(:pointer(event.id), event.time_stamp) }}
+    on.pointerdown={
+      if event.button == 0 { play.press(:pointer(event.id), to_micros(event.time_stamp)) }
+    }
     on.pointermove={}
-    on.pointerup={play.release(:pointer(event.id), event.time_stamp)}
-    on.pointercancel={play.release(:pointer(event.id), event.time_stamp)}
+    on.pointerup={play.release(:pointer(event.id), to_micros(event.time_stamp))}
+    on.pointercancel={play.release(:pointer(event.id), to_micros(event.time_stamp))}
     on.contextmenu.prevent={}
   >
     <Screen/>
@@ -97,7 +103,7 @@ table pad_label(phase: play.Phase) -> Str {
 view PauseButton() {
   <button
     disabled={play.phase is not :playing | :paused}
-    on.click={play.toggle_pause(event.time_stamp)}
+    on.click={play.toggle_pause(to_micros(event.time_stamp))}
   >
     if play.phase == :paused {
       <Icon name={icons.play}/>

@@ -4,8 +4,7 @@ import ./rules/answer { model_holds }
 import ./rules/events { Event }
 import ./rules/game { Game }
 import ./rules/night { Night }
-import ./rules/timeline { Timeline }
-import ./rules/toss { ticks_per_second }
+import ./rules/timeline { Micros, Timeline, ticks_in }
 import ./saved
 import ./sound
 
@@ -16,7 +15,7 @@ pub type Phase = title | playing | paused | ending | over
 pub type Control = keyboard(Text) | pointer(Int)
 
 pub var phase = Phase.title
-pub var timeline = demonstration(0.0)
+pub var timeline = demonstration(0)
 pub var is_new_best = false
 
 // The ticks since the page opened, by which the scenery moves.
@@ -24,17 +23,17 @@ pub var clock = 0
 
 var held = Set<Control>()
 
-pub fn advance_to(time: F64) {
+pub fn advance_to(time: Micros) {
   if @phase == :paused { return }
-  @clock = (time * F64(ticks_per_second) / 1000.0).to_int_clamped()
+  @clock = ticks_in(time)
   if @phase == :title { demonstrate(time) }
   if @phase == :playing { follow(@timeline.advance_to(time)) }
 }
 
 // It skips the child, so that the first thing anyone sees is a toss, a bow and a catch.
-fn demonstration(time: F64) -> Timeline { Timeline(Game { night: Night(first_guest: 1) }, time) }
+fn demonstration(time: Micros) -> Timeline { Timeline(Game { night: Night(first_guest: 1) }, time) }
 
-fn demonstrate(time: F64) {
+fn demonstrate(time: Micros) {
   _ = @timeline.advance_to(time)
   _ = @timeline.set_button(model_holds(@timeline.game.night.visit), time)
 
@@ -42,7 +41,7 @@ fn demonstrate(time: F64) {
   if @timeline.game.night.is_over() { @timeline = demonstration(time) }
 }
 
-pub fn press(control: Control, time: F64) {
+pub fn press(control: Control, time: Micros) {
   sound.wake()
   match @phase {
     :title | :over => begin_night(time)
@@ -59,17 +58,17 @@ pub fn press(control: Control, time: F64) {
   }
 }
 
-pub fn release(control: Control, time: F64) {
+pub fn release(control: Control, time: Micros) {
   sound.wake()
   @held.swap_remove(control)
   if @phase == :playing and @held.is_empty() { follow(@timeline.set_button(false, time)) }
 }
 
-pub fn toggle_pause(time: F64) {
+pub fn toggle_pause(time: Micros) {
   if @phase == :paused { resume(time) } else { pause() }
 }
 
-fn begin_night(time: F64) {
+fn begin_night(time: Micros) {
   @timeline = Timeline(Game {}, time)
   @held = Set()
   @phase = :playing
@@ -81,7 +80,7 @@ fn pause() {
   @phase = :paused
 }
 
-fn resume(time: F64) {
+fn resume(time: Micros) {
   @phase = :playing
   @timeline.skip_to(time)
   if @held.is_empty() { follow(@timeline.set_button(false, time)) }

@@ -2,6 +2,7 @@
 import browser
 import ./play
 import ./rules/night { Night }
+import ./rules/timeline { to_micros }
 import ./saved
 import ./art/backdrop { backdrop }
 import ./art/cards { draw_ending, draw_pause, draw_prompt, draw_title }
@@ -43,7 +44,7 @@ fn animate(canvas: HTMLCanvasElement) {
     scenery = backdrop(width)
     image = pen.create_image_data(width, height)
     while fitting_width(canvas) == width {
-      play.advance_to(await Window.next_frame())
+      play.advance_to(to_micros(await Window.next_frame()))
       var frame = copy scenery
       draw_scene(edit frame, play.timeline.game, play.clock)
       draw_card(edit frame)

@@ -1,4 +1,4 @@
-// Turns the browser's times, which are milliseconds, into the game's ticks.
+// Turns the browser's times into the game's ticks.
 //
 // Ticks are counted from the moment that the button last changed, and not from a frame. So a press
 // of a given length lasts the same number of ticks on any screen, wherever it falls between frames.
@@ -6,23 +6,35 @@ import ./events { Event }
 import ./game { Game }
 import ./toss { ticks_per_second }
 
+// Times are whole microseconds since the page opened. With the browser's floats, a press's length
+// would be rounded up or down according to when it began.
+pub type Micros = Int
+
+const micros_per_second = 1_000_000
+
+pub fn to_micros(milliseconds: F64) -> Micros {
+  (milliseconds * 1000.0).round().to_int() else panic("the browser gave an impossible time")
+}
+
+pub fn ticks_in(time: Micros) -> Int { time * ticks_per_second / micros_per_second }
+
 // If the page stalls for longer than this, the game waits for it.
-const longest_gap = 700.0
+const longest_gap = 700_000
 
 pub type Timeline {
   pub readonly game: Game,
   pub readonly is_held: Bool = false,
   game_at_change: Game,
-  changed_at: F64,
+  changed_at: Micros,
   ticks_since_change: Int = 0,
-  latest_time: F64,
+  latest_time: Micros,
 }
 
-pub fn Timeline.new(game: Game, time: F64) -> Timeline {
+pub fn Timeline.new(game: Game, time: Micros) -> Timeline {
   Timeline { game, game_at_change: game, changed_at: time, latest_time: time }
 }
 
-pub fn Timeline.advance_to(edit self, time: F64) -> List<Event> {
+pub fn Timeline.advance_to(edit self, time: Micros) -> List<Event> {
   if time - @latest_time > longest_gap { @skip_to(time) }
   @latest_time = max(@latest_time, time)
 
@@ -36,12 +48,12 @@ pub fn Timeline.advance_to(edit self, time: F64) -> List<Event> {
 }
 
 // Lets the time pass without playing it, as after a pause.
-pub fn Timeline.skip_to(edit self, time: F64) {
+pub fn Timeline.skip_to(edit self, time: Micros) {
   @changed_at += time - @latest_time
   @latest_time = time
 }
 
-pub fn Timeline.set_button(edit self, is_held: Bool, time: F64) -> List<Event> {
+pub fn Timeline.set_button(edit self, is_held: Bool, time: Micros) -> List<Event> {
   if is_held == @is_held { return [] }
   if @ticks_since_change > @ticks_due(time) { @rewind_to(time) }
   events = @advance_to(time)
@@ -54,13 +66,10 @@ pub fn Timeline.set_button(edit self, is_held: Bool, time: F64) -> List<Event> {
 }
 
 // A change takes effect at once, so even the briefest tap lasts for a tick.
-fn Timeline.ticks_due(self, time: F64) -> Int {
-  ticks = max(time - @changed_at, 0.0) * F64(ticks_per_second) / 1000.0
-  1 + (ticks.floor().to_int() else panic("the browser gave an impossible time"))
-}
+fn Timeline.ticks_due(self, time: Micros) -> Int { 1 + ticks_in(max(time - @changed_at, 0)) }
 
 // A busy page can hear of a change after it has played a later frame, and those ticks are undone.
-fn Timeline.rewind_to(edit self, time: F64) {
+fn Timeline.rewind_to(edit self, time: Micros) {
   @game = @game_at_change
   @ticks_since_change = 0
   _ = @advance_to(time)
