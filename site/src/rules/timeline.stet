@@ -21,12 +21,16 @@ pub fn ticks_in(time: Micros) -> Int { time * ticks_per_second / micros_per_seco
 // If the page stalls for longer than this, the game waits for it.
 const longest_gap = 700_000
 
+// A stall or a pause, which isn't played.
+data Skip { from: Micros, to: Micros }
+
 pub type Timeline {
   pub readonly game: Game,
   pub readonly is_held: Bool = false,
   game_at_change: Game,
   changed_at: Micros,
   ticks_since_change: Int = 0,
+  skips_since_change: List<Skip> = [],
   latest_time: Micros,
 }
 
@@ -49,24 +53,36 @@ pub fn Timeline.advance_to(edit self, time: Micros) -> List<Event> {
 
 // Lets the time pass without playing it, as after a pause.
 pub fn Timeline.skip_to(edit self, time: Micros) {
-  @changed_at += time - @latest_time
+  @skips_since_change.push(Skip { from: @latest_time, to: time })
   @latest_time = time
 }
 
 pub fn Timeline.set_button(edit self, is_held: Bool, time: Micros) -> List<Event> {
   if is_held == @is_held { return [] }
-  if @ticks_since_change > @ticks_due(time) { @rewind_to(time) }
+  @forget_skips_after(time)
   events = @advance_to(time)
+  if @ticks_since_change > @ticks_due(time) { @rewind_to(time) }
 
   @is_held = is_held
   @game_at_change = @game
   @changed_at = time
   @ticks_since_change = 0
+  @skips_since_change = []
   events + @advance_to(time)
 }
 
 // A change takes effect at once, so even the briefest tap lasts for a tick.
-fn Timeline.ticks_due(self, time: Micros) -> Int { 1 + ticks_in(max(time - @changed_at, 0)) }
+fn Timeline.ticks_due(self, time: Micros) -> Int {
+  skipped = @skips_since_change.sum(skip => skip.to - skip.from)
+  1 + ticks_in(max(time - @changed_at - skipped, 0))
+}
+
+// A change that's only heard after a stall is timed as if it had been heard at once.
+fn Timeline.forget_skips_after(edit self, time: Micros) {
+  first = @skips_since_change.find_where(skip => skip.to > time) else return
+  @latest_time = @skips_since_change[first].from
+  @skips_since_change.truncate(first)
+}
 
 // A busy page can hear of a change after it has played a later frame, and those ticks are undone.
 fn Timeline.rewind_to(edit self, time: Micros) {

@@ -46,3 +46,23 @@ test "a press of just 50 ms gives the same toss whenever it begins" {
   _ = timeline.set_button(false, to_micros(F64(start + 500) / 10.0))
   expect power_in_air(timeline) == 4
 }
+
+test "a release that's only heard after a stall still gives its own toss" {
+  var timeline = Timeline(Game {}, 0)
+  _ = timeline.set_button(true, 0)
+  for frame in [290, 1200, each(1216, 2500)] { _ = timeline.advance_to(ms(frame)) }
+  _ = timeline.set_button(false, ms(310))
+  expect power_in_air(timeline) == 19
+
+  // The rest of the stall still isn't played.
+  _ = timeline.advance_to(ms(2516))
+  expect timeline.game.night.now == 1 + 19 + 1
+}
+
+test "a press that's only heard after a stall doesn't last through it" {
+  var timeline = Timeline(Game {}, 0)
+  for frame in [100, 5000] { _ = timeline.advance_to(ms(frame)) }
+  _ = timeline.set_button(true, ms(200))
+  _ = timeline.advance_to(ms(5016))
+  expect timeline.game.night.kappa.press == 1 and timeline.game.night.water.in_dish == 60
+}
