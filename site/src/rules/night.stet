@@ -129,6 +129,12 @@ pub fn Night.after_tick(self, is_held: Bool) -> Night? {
   night
 }
 
+// The night after the button has been held, or left alone, for this many ticks.
+pub spec fn Night.after_ticks(self, is_held: Bool, ticks: Int) -> Night? {
+  if ticks <= 0 { return self }
+  (try @after_ticks(is_held, ticks - 1)).after_tick(is_held)
+}
+
 spec fn still_owes(before: Night, after: Night) -> Bool {
   after.visit.is_owed_a_bow()
     and after.visit.number == before.visit.number

@@ -4,7 +4,10 @@
 // of a given length lasts the same number of ticks on any screen, wherever it falls between frames.
 import ./events { Event }
 import ./game { Game }
-import ./toss { ticks_per_second }
+import ./night { Night }
+import ./toss { longest_dip, ticks_per_second }
+
+part timing
 
 // Times are whole microseconds since the page opened. With the browser's floats, a press's length
 // would be rounded up or down according to when it began.
@@ -33,17 +36,48 @@ pub type Timeline {
   skips_since_change: List<Skip> = [],
   latest_time: Micros,
 }
+  // Wherever the frames fell, the night has had the button as it is, on every tick since it
+  // changed.
+  claim @ticks_since_change >= 0 and @night_after(@ticks_since_change) == @game.night
 
 pub fn Timeline.new(game: Game, time: Micros) -> Timeline {
   Timeline { game, game_at_change: game, changed_at: time, latest_time: time }
 }
 
 pub fn Timeline.advance_to(edit self, time: Micros) -> List<Event> {
+  claim @has_same_change_as(old self) and @latest_time == max(old @latest_time, time)
+  claim @ticks_since_change == max(old @ticks_since_change, @ticks_owed(time))
+
+  // Nothing but a stall is skipped.
+  spec stall = Skip { from: old @latest_time, to: time }
+  claim if time <= old @latest_time + longest_gap {
+    @skips_since_change == old @skips_since_change
+  } else {
+    @skips_since_change == old @skips_since_change + [stall]
+  }
+
+  claim result.has(:dried_up) == (@game.night.is_over() and not (old @game.night).is_over())
+
   if time - @latest_time > longest_gap { @skip_to(time) }
   @latest_time = max(@latest_time, time)
+  @play_up_to(@ticks_due(time))
+}
+
+fn Timeline.play_up_to(edit self, ticks: Int) -> List<Event> {
+  claim identical(self, Timeline {
+    ..old self,
+    game: @game,
+    ticks_since_change: @ticks_since_change,
+  })
+
+  claim @ticks_since_change == max(old @ticks_since_change, ticks)
+  claim result.has(:dried_up) == (@game.night.is_over() and not (old @game.night).is_over())
 
   var events = List<Event>()
-  while @ticks_since_change < @ticks_due(time) {
+  while @ticks_since_change < ticks {
+    invariant @game.night.is_over() == ((old @game.night).is_over() or events.has(:dried_up))
+    invariant not ((old @game.night).is_over() and events.has(:dried_up))
+
     events.append(@game.step(@is_held))
     @ticks_since_change += 1
   }
@@ -53,11 +87,35 @@ pub fn Timeline.advance_to(edit self, time: Micros) -> List<Event> {
 
 // Lets the time pass without playing it, as after a pause.
 pub fn Timeline.skip_to(edit self, time: Micros) {
+  claim identical(@game, old @game) and @has_same_change_as(old self)
+  claim @ticks_owed(time) == (old self).ticks_owed(old @latest_time)
+
   @skips_since_change.push(Skip { from: @latest_time, to: time })
   @latest_time = time
 }
 
 pub fn Timeline.set_button(edit self, is_held: Bool, time: Micros) -> List<Event> {
+  spec is_change = is_held != old @is_held
+  claim @is_held == is_held and (is_change or identical(self, old self))
+  claim if is_change {
+    @changed_at == time
+      and @ticks_since_change == 1
+      and @skips_since_change.is_empty()
+      and time <= @latest_time
+  }
+
+  // The ticks between two changes depend on their times alone, however late this one is heard.
+  claim if is_change and old @changed_at <= time and (old self).is_unbroken_until(time) {
+    (old self).night_after(ticks_lasted(time - old @changed_at)) == @game_at_change.night
+  }
+
+  // A change that's heard at once carries on from the latest frame, even after a stall or a pause.
+  claim if is_change and (old self).is_up_to_date() and time == old @latest_time {
+    @game_at_change.night == old @game.night and @latest_time == time
+  }
+
+  claim if @game.night.is_over() and not (old @game.night).is_over() { result.has(:dried_up) }
+
   if is_held == @is_held { return [] }
   @forget_skips_after(time)
   events = @advance_to(time)
@@ -73,6 +131,8 @@ pub fn Timeline.set_button(edit self, is_held: Bool, time: Micros) -> List<Event
 
 // A change takes effect at once, so even the briefest tap lasts for a tick.
 fn Timeline.ticks_due(self, time: Micros) -> Int {
+  claim result == @ticks_owed(time)
+
   skipped = @skips_since_change.sum(skip => skip.to - skip.from)
   1 + ticks_in(max(time - @changed_at - skipped, 0))
 }
@@ -86,7 +146,44 @@ fn Timeline.forget_skips_after(edit self, time: Micros) {
 
 // A busy page can hear of a change after it has played a later frame, and those ticks are undone.
 fn Timeline.rewind_to(edit self, time: Micros) {
+  proved require @ticks_owed(time) <= @ticks_since_change
+  claim if @game.night.is_over() { (old @game.night).is_over() }
+
+  proof stays_over(@game_at_change.night, @is_held, @ticks_owed(time), @ticks_since_change)
   @game = @game_at_change
   @ticks_since_change = 0
-  _ = @advance_to(time)
+  _ = @play_up_to(@ticks_due(time))
+}
+
+spec fn ticks_lasted(micros: Int) -> Int { 1 + micros * 60 / 1_000_000 }
+
+spec fn Timeline.time_played(self, time: Int) -> Int {
+  time - @changed_at - @skips_since_change.sum(skip => skip.to - skip.from)
+}
+
+spec fn Timeline.ticks_owed(self, time: Int) -> Int { ticks_lasted(max(@time_played(time), 0)) }
+
+// The night this many ticks after the latest change.
+spec fn Timeline.night_after(self, ticks: Int) -> Night? {
+  @game_at_change.night.after_ticks(@is_held, ticks)
+}
+
+spec fn Timeline.has_same_change_as(self, other: Timeline) -> Bool {
+  @is_held == other.is_held
+    and @changed_at == other.changed_at
+    and identical(@game_at_change, other.game_at_change)
+}
+
+// There's no stall or pause between the latest change and this time.
+spec fn Timeline.is_unbroken_until(self, time: Int) -> Bool {
+  match @skips_since_change.first() {
+    some(skip) => time < skip.to and time <= skip.from + longest_gap
+    none => time <= @latest_time + longest_gap
+  }
+}
+
+// It has played up to the latest time that it knows of, as it has after any frame.
+pub spec fn Timeline.is_up_to_date(self) -> Bool {
+  @ticks_since_change == @ticks_owed(@latest_time)
+    and every skip in @skips_since_change { skip.to <= @latest_time }
 }
