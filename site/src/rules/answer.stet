@@ -2,6 +2,7 @@
 import ./guests { Bow, Guest, bow_of, time_to_notice, time_to_press_again }
 import ./kappa { full_bend, spring_speed }
 import ./night { Night }
+import ./timeline { FrameTime, Timeline, keep_button }
 import ./toss { Power, Toss }
 import ./visit { Visit }
 import ./water { longest_flight }
@@ -41,6 +42,7 @@ pub fn give_answer(edit night: Night) {
   require night.visit.has_just_entered(:signaling) and night.water.in_dish > 0
   claim night.bows_returned == old night.bows_returned + 1
   claim night.water.in_dish == old night.water.in_dish
+  claim after_answer(old night, night.now - old night.now) == night
   claim terminates
 
   answer = answer_to(night.visit.bow())
@@ -49,6 +51,36 @@ pub fn give_answer(edit night: Night) {
   spring_up(edit night, Toss { power: answer.dip })
   bow_beneath(edit night, answer.bow)
   rise_and_catch(edit night)
+}
+
+// The same answer works on the timeline that the page plays, at any frame rate.
+pub fn give_answer_in_real_time(edit timeline: Timeline, frame_time: FrameTime) {
+  proved require timeline.is_up_to_date()
+  require timeline.game.night.visit.has_just_entered(:signaling)
+  require timeline.game.night.water.in_dish > 0
+  claim timeline.game.night.bows_returned == old timeline.game.night.bows_returned + 1
+  claim timeline.game.night.water.in_dish == old timeline.game.night.water.in_dish
+
+  var answered = copy timeline.game.night
+  give_answer(edit answered)
+
+  answer = answer_to(timeline.game.night.visit.bow())
+  keep_button(edit timeline, false, answer.wait, frame_time)
+  keep_button(edit timeline, true, answer.dip, frame_time)
+  keep_button(edit timeline, false, time_to_press_again, frame_time)
+  keep_button(edit timeline, true, answer.bow, frame_time)
+  keep_button(edit timeline, false, answered.now - timeline.game.night.now, frame_time)
+}
+
+// The night after the model answer and the rest that follows it, which take this many ticks in all.
+spec fn after_answer(night: Night, ticks: Int) -> Night? {
+  answer = answer_to(night.visit.bow())
+  waited = try night.after_ticks(false, answer.wait)
+  dipped = try waited.after_ticks(true, answer.dip)
+  tossed = try dipped.after_ticks(false, time_to_press_again)
+  bowed = try tossed.after_ticks(true, answer.bow)
+  rest = night.now + ticks - bowed.now
+  if rest > 0 { bowed.after_ticks(false, rest) } else { none }
 }
 
 // Nothing has happened since `before`, but that the signal has gone on for this many ticks.
@@ -90,8 +122,10 @@ fn wait_upright(edit night: Night, ticks: Int) {
   proved require is_all_in_dish(night) and night.kappa.is_upright()
   claim signal_went_on(old night, night, ticks)
   claim is_all_in_dish(night) and night.kappa.is_upright()
+  claim (old night).after_ticks(false, ticks) == night
 
   for done in 0..ticks {
+    invariant (old night).after_ticks(false, done) == night
     invariant signal_went_on(old night, night, done)
     invariant is_all_in_dish(night) and night.kappa.is_upright()
 
@@ -104,8 +138,10 @@ fn dip(edit night: Night, ticks: Power) {
   proved require is_all_in_dish(night) and night.kappa.is_upright()
   claim signal_went_on(old night, night, ticks)
   claim is_all_in_dish(night) and night.kappa.bend == ticks and night.kappa.press == ticks
+  claim (old night).after_ticks(true, ticks) == night
 
   for done in 0..ticks {
+    invariant (old night).after_ticks(true, done) == night
     invariant is_all_in_dish(night) and night.kappa.bend == done and night.kappa.press == done
 
     night.step(true)
@@ -117,9 +153,11 @@ fn spring_up(edit night: Night, toss: Toss) {
   proved require night.kappa.bend == toss.power and night.kappa.press == toss.power
   claim signal_went_on(old night, night, time_to_press_again)
   claim is_aloft_for(night, toss.air_time() - time_to_press_again) and night.kappa.is_upright()
+  claim (old night).after_ticks(false, time_to_press_again) == night
 
   night.step(false)
   for done in 1..time_to_press_again {
+    invariant (old night).after_ticks(false, done) == night
     invariant signal_went_on(old night, night, done)
     invariant is_aloft_for(night, toss.air_time() - done) and night.kappa.press == 0
     invariant night.kappa.bend <= max(full_bend - spring_speed * done, 0)
@@ -137,8 +175,10 @@ fn bow_beneath(edit night: Night, ticks: Int) {
   proved require is_aloft_for(night, ticks + time_to_level) and night.kappa.is_upright()
   claim is_unspoiled(old night, night, ticks) and is_aloft_for(night, time_to_level)
   claim night.visit.stage == :pleased and night.bows_returned == old night.bows_returned + 1
+  claim (old night).after_ticks(true, ticks) == night
 
   for done in 0..ticks {
+    invariant (old night).after_ticks(true, done) == night
     invariant is_unspoiled(old night, night, done)
     invariant is_aloft_for(night, ticks + time_to_level - done)
     invariant night.kappa.bend == min(done, full_bend)
@@ -159,11 +199,14 @@ fn rise_and_catch(edit night: Night) {
   proved require is_aloft_for(night, time_to_level) and night.visit.stage == :pleased
   claim night.water.in_dish == old night.water.kept()
   claim night.bows_returned == old night.bows_returned
+  claim night.now > old night.now
+    and (old night).after_ticks(false, night.now - old night.now) == night
 
   while not night.water.tossed.is_empty() {
     spec done = night.now - old night.now
 
     decreases longest_flight - done
+    invariant done >= 0 and (old night).after_ticks(false, done) == night
     invariant every drop in night.water.tossed {
       night.now < drop.lands_at < old night.now + longest_flight
     }

@@ -182,7 +182,7 @@ spec fn Timeline.is_unbroken_until(self, time: Int) -> Bool {
   }
 }
 
-// It has played up to the latest time that it knows of, as it has after any frame.
+// It has played up to the latest time that it knows of, so no late change has just rewound it.
 pub spec fn Timeline.is_up_to_date(self) -> Bool {
   @ticks_since_change == @ticks_owed(@latest_time)
     and every skip in @skips_since_change { skip.to <= @latest_time }
