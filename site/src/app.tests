@@ -1,5 +1,8 @@
 import test_tabs { BrowserTab, css, open_tab, role, wait }
-import ./art/picture { Color }
+import ./art/drops { flight_position }
+import ./art/picture { Color, pixel }
+import ./rules/night { Night }
+import ./rules/playing { hold, rest }
 
 with test_tabs
 
@@ -196,6 +199,24 @@ test "the canvas shows the water leave the dish for the deck, and then the tally
   expect dish_deck_and_card(tab) == [:cream, :indigo, :indigo]
   hold_space(tab, 4s)
   expect dish_deck_and_card(tab)[1..] == [:water, :gold]
+}
+
+test "on the canvas, a drop's glint changes with each burst while it's in the air" {
+  tab = begin()
+  hold_space(tab, 350ms)
+  var night = Night()
+  hold(edit night, 22)
+  rest(edit night, 1)
+
+  // The first three shells burst 0.7, 1.7 and 2.8 seconds after the page opens.
+  for (pause, color) in [(500, Color.gold), (1000, Color.pink), (1000, Color.green)] {
+    wait(Duration.from_ms(pause))
+    rest(edit night, pause * 60 / 1000)
+
+    // Nothing is drawn over the last drop, and its glint is in its middle.
+    (x, y) = flight_position(night.water.tossed[59], night.now)
+    expect color_at(tab, pixel(x), pixel(y)) == color
+  }
 }
 
 test "pressing things at random breaks nothing" {

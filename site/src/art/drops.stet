@@ -40,6 +40,10 @@ fn fall_position(drop: Spilled, now: Int) -> Point {
 }
 
 pub fn draw_airborne_water(edit picture: Picture, night: Night, glint: Color) {
+  // Every drop in the air is drawn, with its glint.
+  claim draw_drop.calls.size == night.water.in_air()
+  claim before draw_drop(_, _, _, color) { color == glint }
+
   for drop in night.water.spilled {
     draw_drop(edit picture, fall_position(drop, night.now), 3, glint)
   }
