@@ -12,6 +12,8 @@ pub table Color | r: u8 | g: u8 | b: u8 {
   water         | 92    | 212   | 238
 }
 
+claim Color.all.size == 8
+
 pub const height = 270
 
 // A wider window shows more of the festival. So x counts from the middle, and y from the top.
@@ -45,7 +47,11 @@ pub fn Picture.sparkle(edit self, x: Int, y: Int, reach: Int, color: Color) {
 
 // Writes the pixels as a canvas wants them, in four bytes each.
 pub fn Picture.write_rgba(self, edit bytes: [u8]) {
+  claim every i in 0..@pixels.size { is_written(bytes, i, @pixels[i]) }
+
   for i, color in @pixels {
+    invariant every done in 0..i { is_written(bytes, done, @pixels[done]) }
+
     bytes[4 * i] = color.r
     bytes[4 * i + 1] = color.g
     bytes[4 * i + 2] = color.b
@@ -53,4 +59,12 @@ pub fn Picture.write_rgba(self, edit bytes: [u8]) {
   }
 }
 
+spec fn is_written(bytes: [u8], i: Int, color: Color) -> Bool {
+  4 * i + 3 < bytes.size
+    and (bytes[4 * i], bytes[4 * i + 1], bytes[4 * i + 2]) == (color.r, color.g, color.b)
+    and bytes[4 * i + 3] == 255
+}
+
 pub fn pixel(position: F64) -> Int { position.round().to_int_clamped(-9999, 9999) }
+
+expect Set.of(Color.all.map(color => (color.r, color.g, color.b))).size == 8
