@@ -23,6 +23,10 @@ pub var clock = 0
 
 var held = Set<Control>()
 
+// The game has the button just while a control is down, and the page ends the night when it does.
+tested claim if @phase == :playing { @timeline.is_held == not @held.is_empty() }
+tested claim (@phase is :ending | :over) == @timeline.game.night.is_over()
+
 pub fn advance_to(time: Micros) {
   if @phase == :paused { return }
   @clock = ticks_in(time)
