@@ -1,4 +1,5 @@
 import ../rules/playing { hold, rest }
+import ../rules/water { Mishap }
 import ./lights { rope_at }
 import ./reading { Area, spots }
 
@@ -29,6 +30,23 @@ test "the water is drawn in the dish, then in the air, and then on the ground" {
   expect water_spots(night, :pink).size > 20
   hold(edit night, 200)
   expect water_spots(night).size > 200 and water_spots(night).all(((_, y)) => y > 235)
+}
+
+test "a toss is drawn along the same path, whenever it's made" (toss: Toss, start: u32, flown: u8) {
+  rank = each(0, 31, 59)
+  first = Tossed { toss, rank, bend: 0, left_at: 0, lands_at: toss.air_time() + rank * 2 / 3 }
+  later = Tossed { ..first, left_at: start, lands_at: first.lands_at + start }
+  expect flight_position(later, Int(start) + flown) == flight_position(first, flown)
+}
+
+test "a spilled drop is drawn falling to the ground, and glints as it goes" {
+  drop = Spilled { mishap: each(Mishap.missed, :poured(25), :poured(40)), lands_at: 100 }
+  heights = List.filled_by(23, tick => fall_position(drop, 78 + tick).1)
+  expect heights == heights.sorted() and heights[0] < F64(ground) and heights[22] >= F64(ground)
+
+  var night = Night()
+  hold(edit night, 25)
+  expect night.water.in_air() == 1 and water_spots(night, :pink).size == 1
 }
 
 test "half the water makes half the pool" {

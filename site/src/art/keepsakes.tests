@@ -28,3 +28,25 @@ test "petals float in the dish after a high toss" {
   play(edit game, false, 230)
   expect places_of(game, :pink) == [false, false, true]
 }
+
+test "a goldfish swims from one side of the dish to the other" {
+  game = model_game(9, :signaling)
+  places = [0, 126].map(clock => {
+    var picture = Picture(216)
+    draw_keepsakes(edit picture, game, clock)
+    spots(picture, dish, :gold)[0].0
+  })
+
+  expect places[1] < kappa_x - 5 and places[0] > kappa_x + 5
+}
+
+test "a goldfish is in the picture from then on, through tosses, apologies and the night's end" {
+  var game = model_game(9, :signaling)
+  play(edit game, true, 20)
+  while not game.night.is_over() {
+    play(edit game, false, 25)
+    var picture = Picture(216)
+    draw_keepsakes(edit picture, game, game.night.now)
+    expect picture.pixels.has(:gold)
+  }
+}

@@ -55,6 +55,18 @@ test "in the whole scene, the airborne drops take the color of each firework tha
   expect glints.size > 30 and Set.of(glints) == Set.of([newest_color_in_sky(clock)])
 }
 
+test "in the whole scene, every guest in every round lights three lamps in turn before bowing" {
+  var game = Game { night: Night(first_guest: each(0..56)) }
+  play(edit game, false, 80)
+  for lit in 1..=3 {
+    scene = scene_of(game, 0)
+    expect [46, 60, 74].count(x => scene.at(x, 128) == :red) == lit
+    play(edit game, false, game.night.visit.guest().beat)
+  }
+
+  expect game.night.visit.has_just_entered(:bowing)
+}
+
 test "the whole scene has the signal, the score and the goldfish" {
   var picture = backdrop(216)
   draw_scene(edit picture, model_game(10, :signaling), 0)
