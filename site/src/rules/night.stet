@@ -51,6 +51,11 @@ pub fn Night.step(edit self, is_held: Bool) {
     @now == old @now + 1
   }
 
+  // Outside an apology, a press lasts for just the ticks that the button is down.
+  claim if @now > old @now and @visit.stage != :apology {
+    @kappa.press == (if is_held { old @kappa.press + 1 } else { 0 })
+  }
+
   // Water only goes up when the button is let go, and by the toss that the length of the press
   // gives.
   claim every drop in @water.tossed {
@@ -107,9 +112,8 @@ pub fn Night.step(edit self, is_held: Bool) {
 
   if @is_over() { return }
   @now += 1
-  if @kappa.step(is_held or @visit.stage == :apology) is some(toss) {
-    @water.throw(toss, @kappa.bend, @now)
-  }
+  is_apologizing = @visit.stage == :apology
+  if @kappa.step(is_held or is_apologizing) is some(toss) { @water.throw(toss, @kappa.bend, @now) }
 
   @water.step(@kappa, @now)
   @visit.step(Glance {
@@ -119,6 +123,9 @@ pub fn Night.step(edit self, is_held: Bool) {
   })
 
   if @visit.has_just_entered(:pleased) { @bows_returned += 1 }
+
+  // A dip that comes straight after an apology mustn't be counted as part of it.
+  if is_apologizing and @visit.stage != :apology and not is_held { @kappa.press = 0 }
 }
 
 // The night a tick later, for claims, which can't call `step`. To a proof, this is none if the step

@@ -162,7 +162,17 @@ test "the button does nothing during an apology" (presses: [Bool; 60]) {
   var night = bowed_to_by(mayor)
   rest_until(edit night, :apology)
   var untouched = copy night
-  rest(edit untouched, 60)
+  rest(edit untouched, 61)
   for is_held in presses { night.step(is_held) }
+  rest(edit night, 1)
   expect night == untouched
+}
+
+test "a dip gives its own toss, however soon after an apology it begins" {
+  var night = bowed_to_by(cook)
+  rest_until(edit night, :arriving)
+  rest(edit night, each(0..=8))
+  hold(edit night, 18)
+  rest(edit night, 1)
+  expect night.water.tossed.first()?.toss.power == 18
 }
