@@ -163,6 +163,13 @@ test "a player who does as the captions say earns applause, and the best night i
   tab.press("space")
   hold_space(tab, 4s)
   expect caption_of(tab) == "He returned 0 bows, for 0 applause. Your best is 30."
+
+  // Pouring the dish out as the child bows earns a little, but no record.
+  wait(1200ms)
+  tab.press("space")
+  wait(2s)
+  hold_space(tab, 4s)
+  expect caption_of(tab) == "He returned 1 bow, for 10 applause. Your best is 30."
 }
 
 test "the space bar can answer every guest without a spill, up to the end of the hardest round" {

@@ -1,4 +1,4 @@
-import ../rules/playing { model_game, play }
+import ../rules/playing { model_game, play, turn_of }
 import ./reading { Area, shows, spots }
 
 const meter = Area { x: 30, y: 127, across: 60, down: 1 }
@@ -41,6 +41,15 @@ test "the mayor's arrows turn green for a high toss, and red once the dish tips"
   var game = model_game(7, :signaling)
   play(edit game, true, dip)
   expect cues_of(game).at(-71, 57) == color
+}
+
+test "the cook's arrows ask for a longer dip as his bows get longer" {
+  (round, enough) = each((0, 8), (2, 10), (6, 14))
+  var game = model_game(turn_of(:cook, round), :signaling)
+  play(edit game, true, enough - 1)
+  expect not cues_of(game).pixels.has(:green)
+  play(edit game, true, 1)
+  expect cues_of(game).pixels.has(:green)
 }
 
 test "he's told to rise as soon as the bow is done, and shown what it earned" {

@@ -64,3 +64,22 @@ test "a game can be played for ten rounds without a spill" {
   expect game.night.bows_returned == 90 and game.night.water.in_dish == 60
   expect game.gifts.goldfish == 10
 }
+
+test "the child loses her balloon even if she's ignored" {
+  var game = Game {}
+  while game.night.visit.number == 0 { play(edit game, false, 1) }
+  toss_and_catch(edit game, 18)
+  expect game.gifts == Gifts { goldfish: 1 }
+}
+
+test "a gift lands with the last drop of its toss" {
+  var game = Game {}
+  play(edit game, true, each(18, 24))
+  play(edit game, false, 1)
+  while game.night.water.in_dish < 60 {
+    expect game.gifts.petals == 0
+    play(edit game, false, 1)
+  }
+
+  expect game.gifts.petals == 3
+}

@@ -17,3 +17,9 @@ test "in the first round, only the mayor calls for a high toss" (guest: Guest) {
 
 expect bow_of(:cook, 0) == Bow { depth: 28, hold: 14, warning: 96, patience: 270 }
 expect bow_of(:cook, 99) == Bow { depth: 28, hold: 38, warning: 96, patience: 10 }
+
+test "up to the seventh round, an adult waits less or expects a longer bow each time" {
+  bows = List.filled_by(8, round => bow_of(:fox, round))
+  expect bows.map(bow => bow.patience) == [270, 110, 60, 36, 20, 10, 10, 10]
+  expect bows.map(bow => bow.hold) == [10, 14, 18, 22, 26, 30, 34, 34]
+}

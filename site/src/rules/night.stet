@@ -76,6 +76,9 @@ pub fn Night.step(edit self, is_held: Bool) {
   claim @kappa.is_tipped() or @water.kept() == old @water.kept()
   claim @water.on_ground >= old @water.on_ground
 
+  // A tipped dish catches nothing.
+  claim if @kappa.is_tipped() { @water.in_dish <= old @water.in_dish }
+
   // A guest bows just when their signal has run its full length, and each bow is counted.
   claim if @now > old @now {
     @visit.has_just_entered(:bowing) == (old @visit).is_about_to_bow()
