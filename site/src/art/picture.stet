@@ -50,8 +50,6 @@ pub fn Picture.write_rgba(self, edit bytes: [u8]) {
   claim every i in 0..@pixels.size { is_written(bytes, i, @pixels[i]) }
 
   for i, color in @pixels {
-    invariant every done in 0..i { is_written(bytes, done, @pixels[done]) }
-
     bytes[4 * i] = color.r
     bytes[4 * i + 1] = color.g
     bytes[4 * i + 2] = color.b

@@ -30,16 +30,26 @@ pub fn Game.step(edit self, is_held: Bool) -> List<Event> {
   @gifts.land(@night.now)
 
   var events = events_between(before.night, @night)
+  prove events.count(is_high_toss) == (if tosses_high(old @night, is_held) { 1 } else { 0 })
   for _ in before.gifts.goldfish..@gifts.goldfish { events.push(:got_goldfish) }
-  for at, event in events {
-    invariant @gifts.fetched() == old @gifts.fetched() + events[..at].count(is_high_toss)
-    invariant every ride in @gifts.rides { ride.drop.lands_at > @night.now }
+  @note(events)
+  events
+}
 
+fn Game.note(edit self, events: [Event]) {
+  proved require every event in events {
+    if event is :tossed(drop) { drop.lands_at > @night.now }
+  }
+
+  proved require every ride in @gifts.rides { ride.drop.lands_at > @night.now }
+  claim identical(@night, old @night) and @gifts.goldfish == old @gifts.goldfish
+  claim @gifts.fetched() == old @gifts.fetched() + events.count(is_high_toss)
+  claim every ride in @gifts.rides { ride.drop.lands_at > @night.now }
+
+  for event in events {
     @gifts.note(event, @night.now)
     @score.note(event)
   }
-
-  events
 }
 
 spec fn tosses_high(night: Night, is_held: Bool) -> Bool {

@@ -78,6 +78,7 @@ pub fn pleases_mayor_with_low_tosses(take night: Night, button: [Bool]) -> Bool 
   claim not result
 
   for is_held in button {
+    // No press ever gets him ahead of the water.
     invariant will_be_caught_out(night)
 
     if not step_with_low_tosses(edit night, is_held) { return false }

@@ -76,7 +76,6 @@ fn Timeline.play_up_to(edit self, ticks: Int) -> List<Event> {
   var events = List<Event>()
   while @ticks_since_change < ticks {
     invariant @game.night.is_over() == ((old @game.night).is_over() or events.has(:dried_up))
-    invariant not ((old @game.night).is_over() and events.has(:dried_up))
 
     events.append(@game.step(@is_held))
     @ticks_since_change += 1
