@@ -1,0 +1,33 @@
+// These show that a real night meets each promise's conditions, so that none is about nothing.
+import ./playing { bowed_to_by, hold, rest_until, turn_of }
+
+test "a dip after an apology is tossed like the night's first" {
+  var first = Night(), later = bowed_to_by(turn_of(:monk, 4))
+  rest_until(edit later, :signaling)
+  hold(edit first, 20)
+  hold(edit later, 20)
+  expect later.water.on_ground == 12 and are_tossed_alike(first, later, each(0, 47))
+}
+
+test "left alone, a visit goes through each of its stages" {
+  var night = Night()
+  stages = List.filled_by(5, _ => {
+    wait_out_stage(edit night)
+    night.visit.stage
+  })
+
+  expect stages == [:signaling, :bowing, :slighted, :apology, :arriving]
+}
+
+test "a nod does for the child in the thousandth round" {
+  var night = bowed_to_by(turn_of(:child, 999))
+  nod_to_child(edit night)
+  expect night.visit.stage == :pleased and night.water.in_dish == 60
+}
+
+test "the strongest low toss doesn't do for the mayor" {
+  var night = Night(first_guest: turn_of(:mayor, 0))
+  rest_until(edit night, :signaling)
+  button = List.filled_by(300, tick => 62 <= tick < 62 + 17 or tick >= 80)
+  expect not pleases_mayor_with_low_tosses(night, button)
+}
