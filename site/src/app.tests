@@ -283,3 +283,21 @@ test "a key that's still held at the end doesn't skip the tally, and no applause
   tab.key_repeat("space")
   expect caption_of(tab) == "He returned 0 bows, for 0 applause. Your best is 0."
 }
+
+fn is_painted(tab: BrowserTab) -> Bool {
+  box = tab.bounding_box(css("canvas"))
+  tab.color_at(css("canvas"), box.width / 2.0, box.height / 2.0).a == 255
+}
+
+test "the picture doesn't go blank when the window is made narrower" {
+  tab = begin()
+  wait(100ms)
+  expect is_painted(tab)
+  always(
+    () => is_painted(tab),
+    () => {
+      tab.resize(1000, 800)
+      wait(100ms)
+    },
+  )
+}
