@@ -301,3 +301,34 @@ test "the picture doesn't go blank when the window is made narrower" {
     },
   )
 }
+
+test "no frame is blank on any screen, as the window grows, shrinks or turns" {
+  set_time_limit(120s)
+  tab = open_tab("/")
+  tab.set_frame_rate(2)
+  wait(1s)
+  expect is_painted(tab)
+  always(
+    () => is_painted(tab),
+    () => {
+      try_window_sizes(tab)
+      for key in ["space", "p"] {
+        tab.press(key)
+        try_window_sizes(tab)
+      }
+
+      tab.press("p")
+      hold_space(tab, 4s)
+      try_window_sizes(tab)
+    },
+  )
+
+  expect scene_of(tab) == dry
+}
+
+fn try_window_sizes(tab: BrowserTab) {
+  for (across, down) in [(320, 320), (390, 800), (800, 390), (2000, 500), (1280, 800)] {
+    tab.resize(across, down)
+    wait(500ms)
+  }
+}
