@@ -43,13 +43,15 @@ fn animate(canvas: HTMLCanvasElement) {
     canvas.width = width
     scenery = backdrop(width)
     image = pen.create_image_data(width, height)
+
+    // Setting the width wiped the canvas, so this draws before it waits.
     while fitting_width(canvas) == width {
-      play.advance_to(to_micros(await Window.next_frame()))
       var frame = copy scenery
       draw_scene(edit frame, play.timeline.game, play.clock)
       draw_card(edit frame)
       image.data.update((edit bytes) => frame.write_rgba(edit bytes))
       pen.put_image_data(image, 0, 0)
+      play.advance_to(to_micros(await Window.next_frame()))
     }
   }
 }
