@@ -332,3 +332,14 @@ fn try_window_sizes(tab: BrowserTab) {
     wait(500ms)
   }
 }
+
+test "a key that's held right through a pause keeps him bent" {
+  tab = begin()
+  tab.key_down("space")
+  wait(150ms)
+  tab.press("p")
+  wait(1s)
+  tab.press("p")
+  wait(150ms)
+  expect scene_of(tab) == dipping
+}
