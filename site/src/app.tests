@@ -343,3 +343,41 @@ test "a key that's held right through a pause keeps him bent" {
   wait(150ms)
   expect scene_of(tab) == dipping
 }
+
+type Grip = space | arrow | finger
+
+fn set_grip(tab: BrowserTab, grip: Grip, is_down: Bool) {
+  match grip {
+    :space => if is_down { tab.key_down("space") } else { tab.key_up("space") }
+    :arrow => if is_down { tab.key_down("down") } else { tab.key_up("down") }
+    :finger => if is_down { tab.finger_down(css("canvas"), 100.0, 100.0) } else { tab.finger_up() }
+  }
+}
+
+test "after a pause, he's bent just if the player is still pressing" {
+  (grip, lets_go) = (each(Grip.space, :arrow, :finger), each(false, true))
+  tab = begin()
+  set_grip(tab, grip, true)
+  wait(100ms)
+  tab.press("escape")
+  if lets_go { set_grip(tab, grip, false) }
+  tab.press_in("Resume", "enter")
+  wait(150ms)
+  expect scene_of(tab) == (if lets_go { under_a_toss } else { dipping })
+
+  if not lets_go { set_grip(tab, grip, false) }
+  wait(150ms)
+  expect scene_of(tab) == under_a_toss
+}
+
+test "a key that's let go in another window doesn't stick, even if the game was paused already" {
+  tab = begin()
+  tab.key_down("space")
+  wait(100ms)
+  if each(false, true) { tab.press("p") }
+  tab.hide()
+  tab.show()
+  tab.press("p")
+  wait(150ms)
+  expect scene_of(tab) == under_a_toss
+}
