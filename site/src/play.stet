@@ -79,9 +79,7 @@ fn begin_night(time: Micros) {
 }
 
 fn pause() {
-  if @phase != :playing { return }
-  @held = Set()
-  @phase = :paused
+  if @phase == :playing { @phase = :paused }
 }
 
 fn resume(time: Micros) {
@@ -95,6 +93,7 @@ task pause_when_left {
   loop {
     await Window.wait_for(["blur", "visibilitychange"])
     pause()
+    @held = Set()
   }
 }
 
