@@ -5,7 +5,9 @@ import ./captions { caption_for }
 import ./play
 import ./rules/timeline { to_micros }
 import ./saved
-import ./screen { Screen }
+import ./screen { BrowserFrames, Frames, Screen }
+
+with Frames = BrowserFrames {}
 
 type Shortcut = pause | mute
 

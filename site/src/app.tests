@@ -381,3 +381,32 @@ test "a key that's let go in another window doesn't stick, even if the game was 
   wait(150ms)
   expect scene_of(tab) == under_a_toss
 }
+
+type NoFrames {}
+
+NoFrames is Frames {
+  fn next(self) -> Frames.next { :canceled }
+}
+
+// A dip of over 283 ms gives a high toss, and no other stays up for two seconds. With no frames,
+// only a press moves the night on.
+fn is_toss_high(tab: BrowserTab) -> Bool {
+  for _ in 0..4 {
+    wait(500ms)
+    tab.key_down("space")
+    if not scene_of(tab).contains(" 60 in the air") { return false }
+    tab.key_up("space")
+  }
+
+  true
+}
+
+test "a dip goes by the times of its key or finger, and not by frames" with Frames = NoFrames {} {
+  (grip, length) = (each(Grip.space, :finger), each(280ms, 286ms))
+  tab = begin()
+  wait(50ms)
+  set_grip(tab, grip, true)
+  wait(length)
+  set_grip(tab, grip, false)
+  expect scene_of(tab).contains(" 60 in the air") and is_toss_high(tab) == (length > 283ms)
+}

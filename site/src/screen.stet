@@ -12,6 +12,17 @@ import ./art/scene { draw_scene }
 const narrowest = 216
 const widest = 640
 
+// A test's browser draws a frame at every step. This lets a test put its presses between frames.
+pub port Frames {
+  next() within forever -> due(F64)
+}
+
+pub data BrowserFrames {}
+
+pub BrowserFrames is Frames {
+  fn next(self) -> Frames.next { :due(await Window.next_frame()) }
+}
+
 live description = describe(play.timeline.game.night)
 
 fn describe(night: Night) -> Text {
@@ -51,7 +62,8 @@ fn animate(canvas: HTMLCanvasElement) {
       draw_card(edit frame)
       image.data.update((edit bytes) => frame.write_rgba(edit bytes))
       pen.put_image_data(image, 0, 0)
-      play.advance_to(to_micros(await Window.next_frame()))
+      :due(time) = await Frames.next() else return
+      play.advance_to(to_micros(time))
     }
   }
 }
