@@ -410,3 +410,14 @@ test "a dip goes by the times of its key or finger, and not by frames" with Fram
   set_grip(tab, grip, false)
   expect scene_of(tab).contains(" 60 in the air") and is_toss_high(tab) == (length > 283ms)
 }
+
+test "a dip that's paused between frames still clears the lanterns" with Frames = NoFrames {} {
+  tab = begin()
+  tab.key_down("space")
+  wait(15ms)
+  tab.press("p")
+  tab.press("p")
+  wait(275ms)
+  tab.key_up("space")
+  expect is_toss_high(tab)
+}
