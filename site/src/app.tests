@@ -421,3 +421,24 @@ test "a dip that's paused between frames still clears the lanterns" with Frames 
   tab.key_up("space")
   expect is_toss_high(tab)
 }
+
+type Interruption = key | button | leaving
+
+test "a dip is as long as its two parts, however it's paused" with Frames = NoFrames {} {
+  interruption = each(Interruption.key, :button, :leaving)
+  (before, after) = each((40ms, 246ms), (170ms, 116ms), (170ms, 110ms))
+  tab = begin()
+  tab.key_down("space")
+  wait(before)
+  match interruption {
+    :key => tab.press("p")
+    :button => tab.click("Pause")
+    :leaving => tab.hide()
+  }
+
+  wait(600ms)
+  if interruption == :leaving { tab.show() }
+  tab.key_up("space")
+  hold_space(tab, after)
+  expect is_toss_high(tab) == (before + after > 283ms)
+}
