@@ -442,3 +442,15 @@ test "a dip is as long as its two parts, however it's paused" with Frames = NoFr
   hold_space(tab, after)
   expect is_toss_high(tab) == (before + after > 283ms)
 }
+
+test "a night that runs dry just before a pause still ends" with Frames = NoFrames {} {
+  tab = begin()
+  tab.key_down("space")
+  for _ in 0..8 {
+    wait(500ms)
+    tab.press("p")
+    tab.press("p")
+  }
+
+  expect scene_of(tab) == dry and caption_of(tab).starts_with("He returned 0 bows")
+}

@@ -1,10 +1,11 @@
 // The game that's being played, and the one button that plays it.
+import browser
 import ./music { notes_for }
 import ./rules/answer { model_holds }
 import ./rules/events { Event }
 import ./rules/game { Game }
 import ./rules/night { Night }
-import ./rules/timeline { Micros, Timeline, ticks_in }
+import ./rules/timeline { Micros, Timeline, ticks_in, to_micros }
 import ./saved
 import ./sound
 
@@ -69,7 +70,7 @@ pub fn release(control: Control, time: Micros) {
 }
 
 pub fn toggle_pause(time: Micros) {
-  if @phase == :paused { resume(time) } else { pause() }
+  if @phase == :paused { resume(time) } else { pause(time) }
 }
 
 fn begin_night(time: Micros) {
@@ -78,8 +79,10 @@ fn begin_night(time: Micros) {
   @phase = :playing
 }
 
-fn pause() {
-  if @phase == :playing { @phase = :paused }
+fn pause(time: Micros) {
+  if @phase != :playing { return }
+  @phase = :paused
+  follow(@timeline.stop_at(time))
 }
 
 fn resume(time: Micros) {
@@ -92,7 +95,7 @@ fn resume(time: Micros) {
 task pause_when_left {
   loop {
     await Window.wait_for(["blur", "visibilitychange"])
-    pause()
+    pause(to_micros(window.performance.now()))
     @held = Set()
   }
 }

@@ -84,6 +84,18 @@ fn Timeline.play_up_to(edit self, ticks: Int) -> List<Event> {
   events
 }
 
+// Brings the game to the moment of a pause, which may be before or after the latest frame.
+pub fn Timeline.stop_at(edit self, time: Micros) -> List<Event> {
+  claim @has_same_change_as(old self) and @latest_time == time
+  claim @ticks_since_change == @ticks_owed(time)
+  claim if (old self).is_unbroken_until(time) { @skips_since_change.is_empty() }
+  claim if @game.night.is_over() and not (old @game.night).is_over() { result.has(:dried_up) }
+
+  events = @settle_at(time)
+  @latest_time = time
+  events
+}
+
 // Lets the time pass without playing it, as after a pause.
 pub fn Timeline.skip_to(edit self, time: Micros) {
   claim identical(@game, old @game) and @has_same_change_as(old self)
@@ -116,16 +128,21 @@ pub fn Timeline.set_button(edit self, is_held: Bool, time: Micros) -> List<Event
   claim if @game.night.is_over() and not (old @game.night).is_over() { result.has(:dried_up) }
 
   if is_held == @is_held { return [] }
-  @forget_skips_after(time)
-  events = @advance_to(time)
-  if @ticks_since_change > @ticks_due(time) { @rewind_to(time) }
-
+  events = @settle_at(time)
   @is_held = is_held
   @game_at_change = @game
   @changed_at = time
   @ticks_since_change = 0
   @skips_since_change = []
   events + @advance_to(time)
+}
+
+// Plays or takes back ticks, until just those that were due at this time stand.
+fn Timeline.settle_at(edit self, time: Micros) -> List<Event> {
+  @forget_skips_after(time)
+  events = @advance_to(time)
+  if @ticks_since_change > @ticks_due(time) { @rewind_to(time) }
+  events
 }
 
 // A change takes effect at once, so even the briefest tap lasts for a tick.

@@ -66,3 +66,18 @@ test "a press that's only heard after a stall doesn't last through it" {
   _ = timeline.advance_to(ms(5016))
   expect timeline.game.night.kappa.press == 1 and timeline.game.night.water.in_dish == 60
 }
+
+test "a pause changes no toss, even if it's heard late" (
+  before: u8,
+  after: FrameGap,
+  gap: FrameGap,
+  lateness: u8,
+) {
+  var timeline = Timeline(Game {}, 0)
+  _ = timeline.set_button(true, 0)
+  for frame in 0..Int(before) + lateness by gap { _ = timeline.advance_to(ms(frame)) }
+  _ = timeline.stop_at(ms(before))
+  timeline.skip_to(ms(600))
+  _ = timeline.set_button(false, ms(600 + after))
+  expect power_in_air(timeline) == 1 + (before + after) * 60 / 1000
+}
