@@ -176,3 +176,14 @@ test "a dip gives its own toss, however soon after an apology it begins" {
   rest(edit night, 1)
   expect night.water.tossed.first()?.toss.power == 18
 }
+
+test "a dip that's under way when an apology falls due still tosses" {
+  var night = bowed_to_by(cook)
+  rest_until(edit night, :slighted)
+  rest(edit night, 22)
+  hold(edit night, 24)
+  rest(edit night, 1)
+  expect night.water.tossed.first()?.toss.power == 24
+  rest_until(edit night, :signaling)
+  expect night.water.on_ground == 12
+}
