@@ -69,6 +69,9 @@ pub fn Night.step(edit self, is_held: Bool) {
     @water.has_just_thrown(old @water.in_dish, toss, @now)
   }
 
+  // No apology cuts into a press, so every dip that begins outside one ends outside one.
+  claim if old @visit.stage != :apology and is_held { @visit.stage != :apology }
+
   // Nothing that happens later makes a drop come down early or late.
   claim every drop in old @water.tossed { @water.tossed.has(drop) == (drop.lands_at > @now) }
 

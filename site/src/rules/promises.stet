@@ -4,6 +4,7 @@ import ./guests { nod_time }
 import ./kappa { brim, full_bend }
 import ./night { Night }
 import ./toss { longest_dip, ticks_per_second }
+import ./visit { apology_time }
 import ./water { longest_flight }
 
 // Take any two nights, whoever is bowing and however much has been spilled. If the same dip ends in
@@ -47,6 +48,25 @@ pub fn wait_out_stage(edit night: Night) {
 
     night.step(false)
     if night.is_over() or night.visit.stage != stage { return }
+  }
+}
+
+// An apology costs twelve drops, or all that he has, whatever is pressed before it or during it.
+pub fn make_apology(edit night: Night, button: [Bool; apology_time]) {
+  require night.visit.has_just_entered(:apology)
+  claim night.water.kept() == max(old night.water.kept() - 12, 0)
+  claim night.is_over() or night.visit.stage != :apology
+
+  for done in 0..apology_time {
+    invariant night.water.kept() == max(old night.water.kept() - max(done - brim + 2, 0) / 3, 0)
+    invariant night.is_over()
+      or if done < apology_time {
+        night.visit.stage == :apology and night.visit.stage_age == done
+      } else {
+        night.visit.stage != :apology
+      }
+
+    night.step(button[done])
   }
 }
 

@@ -31,3 +31,18 @@ test "the strongest low toss doesn't do for the mayor" {
   button = List.filled_by(300, tick => 62 <= tick < 62 + 17 or tick >= 80)
   expect not pleases_mayor_with_low_tosses(night, button)
 }
+
+test "an apology costs twelve drops, whatever led up to it" (presses: List<(u8, u8)>) {
+  var night = bowed_to_by(turn_of(:cook, 0))
+  rest_until(edit night, :slighted)
+  for (up, down) in presses {
+    for tick in 0..up % 50 + down % 25 {
+      if night.visit.stage == :slighted { night.step(tick >= up % 50) }
+    }
+  }
+
+  while night.visit.stage == :slighted and not night.is_over() { night.step(false) }
+  kept = night.water.kept()
+  if not night.is_over() { make_apology(edit night, [false; 60]) }
+  expect night.water.kept() == max(kept - 12, 0)
+}
