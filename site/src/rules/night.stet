@@ -26,9 +26,12 @@ pub type Night {
   claim if @visit.stage == :bowing {
     @visit.stage_age - @visit.bow().patience < @visit.answered_for < @visit.bow().hold
   }
-  // Nothing cuts an apology short, or draws it out.
+  // An apology begins from upright with the water down, and nothing cuts it short or draws it out.
   claim if @visit.stage == :apology {
-    @kappa.bend >= min(@visit.stage_age, full_bend) and @visit.stage_age < apology_time
+    @kappa.bend == min(@visit.stage_age, full_bend)
+      and @kappa.press == @visit.stage_age
+      and @visit.stage_age < apology_time
+      and @water.tossed.is_empty()
   }
 
 pub fn Night.new(first_guest: Size = 0) -> Night {
@@ -124,8 +127,7 @@ pub fn Night.step(edit self, is_held: Bool) {
   @water.step(@kappa, @now)
   @visit.step(Glance {
     bend: @kappa.bend,
-    is_upright: @kappa.is_upright(),
-    is_water_down: @water.tossed.is_empty(),
+    is_ready: @kappa.is_upright() and @water.tossed.is_empty(),
   })
 
   if @visit.has_just_entered(:pleased) { @bows_returned += 1 }

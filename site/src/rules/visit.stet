@@ -12,7 +12,7 @@ pub type Stage =
   | signaling
   | bowing
   | pleased
-  // The bow went unanswered. Once the water is down, the kappa can't help bowing in apology.
+  // The bow went unanswered. Once he's upright with the water down, he can't help apologizing.
   | slighted
   | apology
   // The guest makes as if to leave, but has another bow to come.
@@ -45,12 +45,9 @@ pub spec fn Visit.is_about_to_bow(self) -> Bool {
 // The guest has bowed, and he has yet to bow back.
 pub spec fn Visit.is_owed_a_bow(self) -> Bool { @stage is :bowing | :slighted | :apology }
 
-// What a guest can see of the kappa.
-pub data Glance { bend: Int, is_upright: Bool, is_water_down: Bool }
-
-// Nobody starts a bow until he's ready for it. That's what makes every signal early enough,
-// whatever he was doing before.
-fn Glance.is_ready(self) -> Bool { @is_upright and @is_water_down }
+// What a guest can see of the kappa. No signal or apology begins until he's ready for it. That's
+// what makes every signal early enough, whatever he was doing before.
+pub data Glance { bend: Int, is_ready: Bool }
 
 pub fn Visit.step(edit self, kappa: Glance) {
   // A guest doesn't leave before making all their bows, so the grandmother bows twice.
@@ -59,13 +56,13 @@ pub fn Visit.step(edit self, kappa: Glance) {
   @age += 1
   @stage_age += 1
   match @stage {
-    :arriving | :turning_back => if @stage_age >= walk_time and kappa.is_ready() {
+    :arriving | :turning_back => if @stage_age >= walk_time and kappa.is_ready {
       @enter(:signaling)
     }
     :signaling => if @stage_age >= @bow().warning { @begin_bow() }
     :bowing => @watch_answer(kappa.bend)
     :pleased => if @stage_age >= pause_time { @move_on() }
-    :slighted => if @stage_age >= pause_time and kappa.is_water_down { @enter(:apology) }
+    :slighted => if @stage_age >= pause_time and kappa.is_ready { @enter(:apology) }
     :apology => if @stage_age >= apology_time { @move_on() }
   }
 }
