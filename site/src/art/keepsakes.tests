@@ -1,6 +1,8 @@
+import ../rules/gifts { Gifts }
 import ../rules/playing { model_game, play }
+import ./drops { draw_pool }
 import ./picture { Color }
-import ./reading { Area, spots }
+import ./reading { Area, sketch, spots }
 
 const dish = Area { x: -73, y: 163, across: 38, down: 14 }
 const above_lanterns = Area { x: -108, y: 0, across: 108, down: 70 }
@@ -49,4 +51,16 @@ test "a goldfish is in the picture from then on, through tosses, apologies and t
     draw_keepsakes(edit picture, game, game.night.now)
     expect picture.pixels.has(:gold)
   }
+}
+
+fn dish_with(goldfish: Size, clock: Int) -> Picture {
+  game = Game { gifts: Gifts { goldfish } }
+  var picture = Picture(216)
+  draw_pool(edit picture, game.night)
+  draw_keepsakes(edit picture, game, clock)
+  picture
+}
+
+test "a sixth goldfish joins the other five" {
+  expect sketch(dish_with(6, 0), dish) != sketch(dish_with(5, 0), dish)
 }
