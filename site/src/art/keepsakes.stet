@@ -62,6 +62,9 @@ fn draw_balloon(edit picture: Picture, bag_at: Point, clock: Int) {
 
 // The gifts that are on their way down, and those that he has.
 pub fn draw_keepsakes(edit picture: Picture, game: Game, clock: Int) {
+  // Every goldfish that he has is drawn.
+  claim draw_swimmer.calls.size == game.gifts.goldfish
+
   for ride in game.gifts.rides { draw_ride(edit picture, ride, game.night.now) }
 
   home = home_of(game.night)
@@ -71,14 +74,16 @@ pub fn draw_keepsakes(edit picture: Picture, game: Game, clock: Int) {
   }
 
   draw_petals(edit picture, min(game.gifts.petals, most_petals_shown), home, clock)
-  for i in 0..min(game.gifts.goldfish, most_goldfish_shown) {
-    turn = F64(clock) / 40.0 + 2.4 * F64(i)
-    place = home.joint((10.0 * turn.cos(), 1.5 * turn.sin() - 0.5))
-    draw(edit picture, goldfish(clock + 7 * i), Pose {
-      ..place,
-      facing: if turn.sin() > 0.0 { -1.0 } else { 1.0 },
-    })
+  for number in 0..min(game.gifts.goldfish, most_goldfish_shown) {
+    draw_swimmer(edit picture, number, home, clock)
   }
+}
+
+fn draw_swimmer(edit picture: Picture, number: Int, home: Pose, clock: Int) {
+  turn = F64(clock) / 40.0 + 2.4 * F64(number)
+  place = home.joint((10.0 * turn.cos(), 1.5 * turn.sin() - 0.5))
+  facing = if turn.sin() > 0.0 { -1.0 } else { 1.0 }
+  draw(edit picture, goldfish(clock + 7 * number), Pose { ..place, facing })
 }
 
 // They go up with the water when it's tossed. When the dish is dry, somebody fetches them a bowl.
