@@ -1,4 +1,5 @@
 // The goldfish and the petals, from where they start to their place in the dish.
+import math { tau }
 import ../rules/game { Game }
 import ../rules/gifts { Balloon, Ride, petals_per_toss }
 import ../rules/guests { guest_at }
@@ -15,7 +16,7 @@ import ./shapes { Point, Pose, Shape, block, dome, draw, oval, polygon }
 const balloon_rise_time = 80
 
 // Any more than these would hide the water.
-const most_goldfish_shown = 5
+const most_large_goldfish = 2
 const most_petals_shown = 6
 
 const balloon: List<Shape> = [
@@ -27,6 +28,14 @@ const balloon: List<Shape> = [
 const bag: List<Shape> = [
   polygon([(0.5, -12), (6, -3), (-5, -3)], :cream),
   oval(0.5, 0, 8, 6.5, :cream).inked(),
+]
+
+const small_goldfish: List<Shape> = [
+  block(-3, -2, 1, 3, :red),
+  block(-2, -1, 5, 1, :red),
+  block(-1, -2, 3, 1, :red),
+  block(-1, 0, 3, 1, :gold),
+  block(1, -1, 1, 1, :ink),
 ]
 
 const bowl: List<Shape> = [dome(0, -7, 19, -17, :cream).inked(), dome(0, -5, 17, -13, :water)]
@@ -74,16 +83,23 @@ pub fn draw_keepsakes(edit picture: Picture, game: Game, clock: Int) {
   }
 
   draw_petals(edit picture, min(game.gifts.petals, most_petals_shown), home, clock)
-  for number in 0..min(game.gifts.goldfish, most_goldfish_shown) {
-    draw_swimmer(edit picture, number, home, clock)
+  for number in 0..game.gifts.goldfish {
+    draw_swimmer(edit picture, number, game.gifts.goldfish, home, clock)
   }
 }
 
-fn draw_swimmer(edit picture: Picture, number: Int, home: Pose, clock: Int) {
-  turn = F64(clock) / 40.0 + 2.4 * F64(number)
-  place = home.joint((10.0 * turn.cos(), 1.5 * turn.sin() - 0.5))
+// In a crowded dish they're drawn small, and swim nearer the rim, so that the water still shows.
+fn draw_swimmer(edit picture: Picture, number: Int, count: Int, home: Pose, clock: Int) {
+  (figure, across, down) = if count > most_large_goldfish {
+    (small_goldfish, 13.0, 3.0)
+  } else {
+    (goldfish(clock + 7 * number), 10.0, 1.5)
+  }
+
+  turn = F64(clock) / 40.0 + tau * progress(number, count)
+  place = home.joint((across * turn.cos(), down * turn.sin() - 0.5))
   facing = if turn.sin() > 0.0 { -1.0 } else { 1.0 }
-  draw(edit picture, goldfish(clock + 7 * number), Pose { ..place, facing })
+  draw(edit picture, figure, Pose { ..place, facing })
 }
 
 // They go up with the water when it's tossed. When the dish is dry, somebody fetches them a bowl.

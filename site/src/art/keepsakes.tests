@@ -64,3 +64,21 @@ fn dish_with(goldfish: Size, clock: Int) -> Picture {
 test "a sixth goldfish joins the other five" {
   expect sketch(dish_with(6, 0), dish) != sketch(dish_with(5, 0), dish)
 }
+
+fn eyes_in_dish(goldfish: Size, clock: Int) -> Int {
+  var picture = Picture(216)
+  picture.box(dish.x, dish.y, dish.across, dish.down, :water)
+  draw_keepsakes(edit picture, Game { gifts: Gifts { goldfish } }, clock)
+  spots(picture, dish, :ink).size
+}
+
+// A lap takes about 250 ticks, and one fish may hide another's eye as they pass.
+test "seven rounds' goldfish can be counted by their eyes, for most of a lap" {
+  goldfish: Size = each(0..=7)
+  counts = List.filled_by(25, moment => eyes_in_dish(goldfish, 10 * moment))
+  expect counts.count(eyes => eyes == goldfish) > 12
+}
+
+test "the water shows, however many goldfish there are" (goldfish: u8, clock: u8) {
+  expect spots(dish_with(goldfish, clock), dish, :water).size > 40
+}
