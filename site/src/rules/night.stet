@@ -3,7 +3,7 @@
 import ./kappa { Kappa, full_bend }
 import ./toss { toss_for }
 import ./visit { Glance, Visit, apology_time }
-import ./water { Water, all_drops }
+import ./water { Water, all_drops, fall_time }
 
 pub type Night {
   pub readonly now: Size,
@@ -15,6 +15,7 @@ pub type Night {
   claim every drop in @water.tossed {
     drop.left_at <= @now < drop.lands_at and 0 <= drop.rank < all_drops
   }
+  claim every drop in @water.spilled { @now < drop.lands_at <= @now + fall_time }
   // A signal never begins while he's busy.
   claim if @visit.has_just_entered(:signaling) { @kappa.is_upright() and @water.tossed.is_empty() }
   // Nobody makes a bow too many.

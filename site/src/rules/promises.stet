@@ -51,6 +51,19 @@ pub fn wait_out_stage(edit night: Night) {
   }
 }
 
+// Once the dish is empty with nothing left to catch, the night ends within half a second.
+pub fn run_dry(edit night: Night, button: [Bool; 30]) {
+  require night.water.in_dish == 0 and night.water.tossed.is_empty()
+  claim night.is_over()
+
+  for done in 0..30 {
+    invariant night.water.kept() == 0 and (night.is_over() or night.now == old night.now + done)
+    invariant every drop in night.water.spilled { drop.lands_at <= old night.now + 30 }
+
+    night.step(button[done])
+  }
+}
+
 // An apology costs twelve drops, or all that he has, whatever is pressed before it or during it.
 pub fn make_apology(edit night: Night, button: [Bool; apology_time]) {
   require night.visit.has_just_entered(:apology)

@@ -46,3 +46,13 @@ test "an apology costs twelve drops, whatever led up to it" (presses: List<(u8, 
   if not night.is_over() { make_apology(edit night, [false; 60]) }
   expect night.water.kept() == max(kept - 12, 0)
 }
+
+test "a night ends soon after its last drop is poured or missed" (is_tossed: Bool) {
+  var night = Night()
+  if is_tossed { hold(edit night, 5) }
+  night.step(false)
+  while night.water.kept() > 0 { night.step(true) }
+  expect not night.is_over()
+  run_dry(edit night, [false; 30])
+  expect night.is_over()
+}
