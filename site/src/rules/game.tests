@@ -83,3 +83,14 @@ test "a gift lands with the last drop of its toss" {
 
   expect game.gifts.petals == 3
 }
+
+test "each child's goldfish is adrift, on its way down or in the dish" (presses: List<(u8, u8)>) {
+  var game = Game {}, lost = 0
+  for (down, up) in presses + List.filled(8, (u8(0), u8(255))) {
+    for tick in 0..Int(down % 32) + up {
+      lost += game.step(tick < down % 32).count(event => event == :bowed(:child))
+      falling = game.gifts.rides.count(ride => ride.gift is :goldfish(_))
+      expect game.gifts.balloons.size + falling + game.gifts.goldfish == lost
+    }
+  }
+}

@@ -1,3 +1,6 @@
+import ./answer { model_holds }
+import ./playing { model_game }
+
 type FrameGap = Int where 4 <= it <= 100
 type PressLength = Int where 0 <= it <= 399
 
@@ -80,4 +83,24 @@ test "a pause changes no toss, even if it's heard late" (
   timeline.skip_to(ms(600))
   _ = timeline.set_button(false, ms(600 + after))
   expect power_in_air(timeline) == 1 + (before + after) * 60 / 1000
+}
+
+// The proofs about a timeline speak only of its night.
+test "a press that's heard late counts no applause or gift twice" {
+  // In the next three seconds the mayor is pleased, and then a goldfish lands.
+  var game = model_game(7, :bowing)
+  for _ in 0..30 * each(0..6) { _ = game.step(model_holds(game.night.visit)) }
+
+  is_held = model_holds(game.night.visit)
+  var prompt = Timeline(game, 0)
+  _ = prompt.set_button(is_held, 0)
+  var late = copy prompt
+  _ = late.advance_to(ms(600))
+  expect game_after_change(late, not is_held) == game_after_change(prompt, not is_held)
+}
+
+fn game_after_change(take timeline: Timeline, is_held: Bool) -> Game {
+  _ = timeline.set_button(is_held, ms(10))
+  _ = timeline.advance_to(ms(650))
+  timeline.game
 }
