@@ -62,8 +62,11 @@ fn animate(canvas: HTMLCanvasElement) {
       draw_card(edit frame)
       image.data.update((edit bytes) => frame.write_rgba(edit bytes))
       pen.put_image_data(image, 0, 0)
-      :due(time) = await Frames.next() else return
-      play.advance_to(to_micros(time))
+      match await Frames.next() {
+        :due(time) => play.advance_to(to_micros(time))
+        :canceled => return
+        else => panic("the browser gave no frame")
+      }
     }
   }
 }
