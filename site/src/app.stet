@@ -2,12 +2,13 @@
 import icons { Icon }
 import widgets/shortcuts { Command }
 import ./captions { caption_for }
-import ./play
+import ./play { BrowserWindowEvents, WindowEvents }
 import ./rules/timeline { to_micros }
 import ./saved
 import ./screen { BrowserFrames, Frames, Screen }
 
 with Frames = BrowserFrames {}
+with WindowEvents = BrowserWindowEvents {}
 
 type Shortcut = pause | mute
 

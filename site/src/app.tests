@@ -454,3 +454,29 @@ test "a night that runs dry just before a pause still ends" with Frames = NoFram
 
   expect scene_of(tab) == dry and caption_of(tab).starts_with("He returned 0 bows")
 }
+
+// The tab stays showing, and the page hears an event only if it's listening for that one.
+shared type FakeWindow { event: Text? = none }
+
+fn FakeWindow.send(edit self, event: Str) { @event = event }
+
+FakeWindow is WindowEvents {
+  fn wait_for(edit self, names: List<Text>) -> WindowEvents.wait_for {
+    // From a fake, :timed_out means that there's nothing yet.
+    if @event.take() is some(event) and names.has(event) { :heard } else { :timed_out }
+  }
+}
+
+test "each way of leaving pauses, and forgets what's held" with WindowEvents = FakeWindow {} {
+  tab = begin()
+  tab.key_down("space")
+  wait(100ms)
+  WindowEvents.send(each("blur", "visibilitychange"))
+  wait(10s)
+  expect tab.is_visible("Resume") and scene_of(tab) == dipping
+  tab.click("Resume")
+  wait(500ms)
+  expect scene_of(tab) == under_a_toss
+  wait(2s)
+  expect scene_of(tab) == at_rest
+}
