@@ -1,4 +1,6 @@
+import ./answer { model_holds }
 import ./playing { model_game, play }
+import ./visit { Stage }
 
 fn toss_and_catch(edit game: Game, dip: Int) {
   play(edit game, true, dip)
@@ -93,4 +95,79 @@ test "each child's goldfish is adrift, on its way down or in the dish" (presses:
       expect game.gifts.balloons.size + falling + game.gifts.goldfish == lost
     }
   }
+}
+
+fn wait_for_bow(edit game: Game) {
+  while game.night.visit.stage == :signaling { play(edit game, false, 1) }
+}
+
+// A game, with the award for each bow that's been returned in it.
+data Tally { game: Game = Game {}, awards: List<Int> = [] }
+
+fn Tally.play(edit self, is_held: Bool, ticks: Int) {
+  for _ in 0..ticks {
+    events = @game.step(is_held)
+    if events.any(event => event is :pleased(_)) { @awards.push(@game.score.latest_award) }
+  }
+}
+
+fn Tally.answer_until(edit self, number: Int, stage: Stage) {
+  while @game.night.visit.number != number or @game.night.visit.stage != stage {
+    if @game.night.is_over() { panic("the model answer ran dry") }
+    @play(model_holds(@game.night.visit), 1)
+  }
+}
+
+test "every third clean bow raises the multiplier" {
+  var tally = Tally {}
+  tally.answer_until(7, :arriving)
+  expect tally.awards == [10, 20, 30, 60, 60, 40, 120, 150]
+}
+
+test "a bow that pours earns its plain worth, and adds nothing to the streak" {
+  (number, awards) =
+    each((1, [10, 20, 30, 30, 30, 40, 80, 100]), (3, [10, 20, 30, 30, 30, 20, 40, 100]))
+
+  var tally = Tally {}
+  tally.answer_until(number, :signaling)
+  wait_for_bow(edit tally.game)
+  tally.play(true, 30)
+  tally.play(false, 8)
+  tally.answer_until(7, :arriving)
+  expect tally.awards == awards
+  expect tally.game.night.water.kept() == 58 and tally.game.night.bows_returned == 8
+}
+
+test "a drop that was poured before the first lamp doesn't spoil the bow as it lands" {
+  var tally = Tally {}
+  tally.answer_until(1, :arriving)
+  tally.play(false, 30)
+  tally.play(true, 41)
+  tally.answer_until(1, :signaling)
+  expect not tally.game.night.water.spilled.is_empty()
+  tally.answer_until(7, :arriving)
+  expect tally.awards == [10, 20, 30, 30, 60, 40, 80, 150]
+}
+
+test "a drop that's poured during the lamps spoils the bow" {
+  var tally = Tally {}
+  tally.answer_until(1, :signaling)
+  tally.play(true, 25)
+  wait_for_bow(edit tally.game)
+  tally.answer_until(1, :pleased)
+  expect tally.game.night.water.kept() == 59 and tally.game.score.streak == 0
+}
+
+test "a missed drop leaves no streak, whether it's before, as or after the guest is pleased" {
+  // This toss starts to land after 44 ticks, and the cook's bow takes 41.
+  (gap, kept) = each((5, 57), (4, 58), (3, 60))
+  var game = model_game(1, :signaling)
+  wait_for_bow(edit game)
+  play(edit game, true, 1)
+  play(edit game, false, gap)
+  play(edit game, true, 41)
+  expect game.night.visit.has_just_entered(:pleased) and game.night.water.kept() == kept
+  expect game.score.streak == (if kept == 60 { 2 } else { 0 })
+  play(edit game, true, 1)
+  expect game.score.streak == 0
 }

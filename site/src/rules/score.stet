@@ -7,8 +7,10 @@ pub const goldfish_worth = 100
 
 pub data Score {
   applause: Int = 0,
-  // The bows that he has returned since he last spilled a drop or kept a guest waiting.
+  // The clean bows that he has returned since he last spilled a drop or kept a guest waiting.
   streak: Size = 0,
+  // He has lost no drop since the first lamp of the latest signal.
+  is_bow_clean: Bool = true,
   latest_award: Int = 0,
 }
 
@@ -18,13 +20,18 @@ pub fn Score.note(edit self, event: Event) {
   claim @applause >= old @applause
 
   match event {
+    :beat(0) => @is_bow_clean = true
     :pleased(guest) => {
       @latest_award = guest.worth * @multiplier()
       @applause += @latest_award
-      @streak += 1
+      if @is_bow_clean { @streak += 1 }
     }
     :got_goldfish => @applause += goldfish_worth
-    :spilled | :slighted => @streak = 0
+    :spilled => {
+      @streak = 0
+      @is_bow_clean = false
+    }
+    :slighted => @streak = 0
     else => {}
   }
 }
