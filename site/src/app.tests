@@ -1,4 +1,4 @@
-import test_tabs { BrowserTab, css, open_tab, role, wait }
+import test_tabs { BrowserTab, css, open_blank_tab, open_tab, role, wait }
 import ./art/drops { flight_position }
 import ./art/picture { Color, pixel }
 import ./rules/answer { model_holds }
@@ -469,9 +469,10 @@ FakeWindow is WindowEvents {
 
 test "each way of leaving pauses, and forgets what's held" with WindowEvents = FakeWindow {} {
   tab = begin()
+  tab.set_frame_rate(4)
   tab.key_down("space")
   wait(100ms)
-  WindowEvents.send(each("blur", "visibilitychange"))
+  WindowEvents.send(each("blur", "visibilitychange", "pagehide"))
   wait(10s)
   expect tab.is_visible("Resume") and scene_of(tab) == dipping
   tab.click("Resume")
@@ -480,3 +481,158 @@ test "each way of leaving pauses, and forgets what's held" with WindowEvents = F
   wait(2s)
   expect scene_of(tab) == at_rest
 }
+
+// Few frames and a narrow picture make whole nights quick to test.
+fn begin_with_record(record: Str?) -> BrowserTab {
+  tab = open_blank_tab()
+  if record is not none { tab.store(:local, "best-applause", record) }
+  tab.resize(216, 400)
+  tab.visit("/")
+  tab.set_frame_rate(2)
+  tab.press("space")
+  tab
+}
+
+// This earns 10, from the start of a night.
+fn nod_to_child(tab: BrowserTab) {
+  wait(3s)
+  hold_space(tab, 100ms)
+}
+
+// This earns 20 more, straight after the nod.
+fn bow_to_cook(tab: BrowserTab) {
+  wait(3100ms)
+  hold_space(tab, 200ms)
+  wait(150ms)
+  hold_space(tab, 800ms)
+  wait(1200ms)
+}
+
+// Pours the dish dry, and gives the caption from its applause on. Between guests, that earns no
+// more.
+fn finish(tab: BrowserTab) -> Text {
+  if tab.is_visible("Resume") { tab.press("p") }
+  hold_space(tab, 4s)
+  caption_of(tab).cut_text(", for ").1 else panic("the night didn't end")
+}
+
+fn play_again(tab: BrowserTab) {
+  wait(1200ms)
+  tab.press("space")
+}
+
+fn look_away(tab: BrowserTab) {
+  tab.hide()
+  tab.show()
+}
+
+fn record_of(tab: BrowserTab) -> Text? { tab.stored(:local, "best-applause") }
+
+test "reloading in mid-night keeps the record, paused or not" {
+  tab = begin_with_record(none)
+  nod_to_child(tab)
+  if each(false, true) { tab.press("p") }
+  tab.reload()
+  tab.press("space")
+  expect finish(tab) == "0 applause. Your best is 10."
+}
+
+test "closing in mid-night keeps the applause only if it beats the record" {
+  (before, after) = each(("5", "10"), ("500", "500"))
+  tab = begin_with_record(before)
+
+  // The button is still down, so this applause comes after the latest press.
+  wait(3s)
+  tab.key_down("space")
+  wait(100ms)
+  tab.close()
+  expect record_of(open_tab("/")) == after
+}
+
+test "the title's demonstration sets no record" {
+  tab = open_tab("/")
+  tab.set_frame_rate(20)
+  wait(3500ms)
+  tab.reload()
+  expect record_of(tab) is none
+}
+
+test "a night that saved along the way is still the best, and the next only ties it" {
+  set_time_limit(120s)
+  tab = begin_with_record("10")
+  tab.set_storage_full(each(false, true))
+  for verdict in ["That's your best night yet!", "Your best is 30."] {
+    nod_to_child(tab)
+    bow_to_cook(tab)
+    look_away(tab)
+    expect finish(tab) == "30 applause. {verdict}"
+    play_again(tab)
+  }
+}
+
+test "a higher record from another tab stays, even if this one never heard of it" {
+  tab = begin_with_record(none)
+  nod_to_child(tab)
+  tab.store(:local, "best-applause", "500", is_heard: each(true, false))
+  bow_to_cook(tab)
+  expect finish(tab) == "30 applause. Your best is 500." and record_of(tab) == "500"
+}
+
+test "of two tabs' nights that tie, neither is the best unless it goes on to earn more" {
+  set_time_limit(120s)
+  first = begin_with_record(none)
+  nod_to_child(first)
+  look_away(first)
+  second = begin_with_record(none)
+  nod_to_child(second)
+  look_away(second)
+
+  if each(false, true) {
+    first.press("p")
+    bow_to_cook(first)
+    expect finish(first) == "30 applause. That's your best night yet!"
+    expect finish(second) == "10 applause. Your best is 30."
+  } else {
+    expect finish(first) == "10 applause. Your best is 10."
+    expect finish(second) == "10 applause. Your best is 10."
+  }
+}
+
+test "a tie counts even if this tab never heard of it" {
+  tab = begin_with_record(none)
+  nod_to_child(tab)
+  look_away(tab)
+  tab.store(:local, "tied-applause", "10", is_heard: false)
+  expect finish(tab) == "10 applause. Your best is 10."
+}
+
+// Gives just the frames that a test asks for. If one is ahead of the clock, the next press is late.
+shared type ChosenFrames { time: F64? = none }
+
+fn ChosenFrames.show(edit self, time: F64) { @time = time }
+
+ChosenFrames is Frames {
+  fn next(edit self) -> Frames.next {
+    if @time.take() is some(time) { :due(time) } else { :timed_out }
+  }
+}
+
+test "applause that's taken back sets no record" with Frames = ChosenFrames {} {
+  tab = begin()
+  for time in 500..=3000 by 500 {
+    Frames.show(F64(time))
+    wait(500ms)
+  }
+
+  // The frame makes a nod of this press, which turns out to have been too brief for one.
+  tab.key_down("space")
+  Frames.show(3300.0)
+  wait(20ms)
+  expect is_guest_pleased(tab)
+  if each(true, false) { tab.key_up("space") }
+  tab.reload()
+  expect record_of(tab) == "0"
+}
+
+// Only a pleased guest's bubble is gold.
+fn is_guest_pleased(tab: BrowserTab) -> Bool { color_at(tab, 44, 128) == :gold }

@@ -24,6 +24,9 @@ pub var clock = 0
 
 var held = Set<Control>()
 
+// What this night last offered for the record.
+var saved_applause: Int? = none
+
 // The game has the button just while a control is down, and the page ends the night when it does.
 tested claim if @phase == :playing { @timeline.is_held == not @held.is_empty() }
 tested claim (@phase is :ending | :over) == @timeline.game.night.is_over()
@@ -76,6 +79,7 @@ pub fn toggle_pause(time: Micros) {
 fn begin_night(time: Micros) {
   @timeline = Timeline(Game {}, time)
   @held = Set()
+  @saved_applause = none
   @phase = :playing
 }
 
@@ -108,7 +112,7 @@ pub BrowserWindowEvents is WindowEvents {
 // A key that's let go in another window is never reported, and would pour the dish dry.
 task pause_when_left {
   loop {
-    match await WindowEvents.wait_for(["blur", "visibilitychange"]) {
+    match await WindowEvents.wait_for(["blur", "visibilitychange", "pagehide"]) {
       :heard => leave(to_micros(window.performance.now()))
       :canceled => return
       else => panic("the browser can't report leaving the window")
@@ -119,6 +123,17 @@ task pause_when_left {
 fn leave(time: Micros) {
   pause(time)
   @held = Set()
+
+  // The page may never run again. Frames don't save, since a late press can undo what they earn.
+  if @phase == :paused { _ = save_applause() }
+}
+
+// Returns whether this night beats every other.
+fn save_applause() -> Bool {
+  applause = @timeline.game.score.applause
+  is_best = saved.record_applause(applause, @saved_applause)
+  @saved_applause = applause
+  is_best
 }
 
 fn follow(events: [Event]) {
@@ -130,9 +145,7 @@ fn follow(events: [Event]) {
 action end_night() {
   restart if running
 
-  applause = @timeline.game.score.applause
-  @is_new_best = applause > saved.best_applause
-  saved.record_applause(applause)
+  @is_new_best = save_applause()
   @phase = :ending
   await sleep(1200ms)
   @phase = :over

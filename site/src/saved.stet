@@ -1,12 +1,30 @@
 // What the browser remembers from one visit to the next.
 import storage
+import ./rules/record { Record }
 
 live best = storage.slot("best-applause", 0)
 live muted = storage.slot("muted", false)
 
+// The latest record that two nights shared.
+live tied = storage.slot("tied-applause", 0)
+
 pub live best_applause = @best.value
 pub live is_muted = @muted.value
 
-pub fn record_applause(applause: Int) { @best.change(it => it = max(it, applause)) }
+// Returns whether this night beats every other. `earlier` is what it saved last.
+pub fn record_applause(applause: Int, earlier: Int?) -> Bool {
+  // A tab that was frozen hasn't heard what the others have saved.
+  @tied.read_again()
+  tied_at = @tied.value
+  (record, is_best) = @best.change(it => {
+    var latest = Record { applause: it, is_tied: it == tied_at }
+    beats_the_rest = latest.enter(applause, earlier)
+    it = latest.applause
+    (latest, beats_the_rest)
+  })
+
+  if record.is_tied and record.applause != tied_at { @tied.set(record.applause) }
+  is_best
+}
 
 pub fn toggle_sound() { @muted.set(not @is_muted) }
