@@ -18,6 +18,8 @@ pub type Event =
 
 pub spec fn is_high_toss(event: Event) -> Bool { event is :tossed(drop) and drop.toss.is_high() }
 
+pub spec fn is_pleased(event: Event) -> Bool { event is :pleased(_) }
+
 pub fn events_between(before: Night, after: Night) -> List<Event> {
   claim result.has(:dried_up) == after.is_over()
   claim every event in result {
@@ -27,6 +29,11 @@ pub fn events_between(before: Night, after: Night) -> List<Event> {
   spec is_high =
     after.water.tossed.last() is some(last) and last.left_at == after.now and last.toss.is_high()
   claim result.count(is_high_toss) == (if is_high { 1 } else { 0 })
+
+  claim result.has(:spilled) == (after.water.kept() < before.water.kept())
+  claim result.has(:beat(0)) == after.visit.has_just_entered(:signaling)
+  claim result.has(:slighted) == after.visit.has_just_entered(:slighted)
+  claim result.count(is_pleased) == (if after.visit.has_just_entered(:pleased) { 1 } else { 0 })
 
   var events = List<Event>()
   if after.water.tossed.last() is some(drop) and drop.left_at == after.now {

@@ -24,6 +24,24 @@ pub fn Game.step(edit self, is_held: Bool) -> List<Event> {
   // A goldfish stays for good.
   claim @gifts.goldfish >= old @gifts.goldfish
 
+  // A bow is clean from its first lamp until a drop is poured or missed.
+  claim if not (old @night).is_over() {
+    @score.is_bow_clean
+      == (not loses_a_drop(old @night, @night)
+        and (old @score.is_bow_clean or @night.visit.has_just_entered(:signaling)))
+  }
+
+  // Only a clean bow adds to the streak, and any spill resets it.
+  claim if not (old @night).is_over() {
+    @score.streak
+      == if loses_a_drop(old @night, @night) or @night.visit.has_just_entered(:slighted) {
+        0
+      } else {
+        old @score.streak
+          + (if @score.is_bow_clean { @night.bows_returned - old @night.bows_returned } else { 0 })
+      }
+  }
+
   if @night.is_over() { return [] }
   before = copy self
   @night.step(is_held)
@@ -45,8 +63,11 @@ fn Game.note(edit self, events: [Event]) {
   claim identical(@night, old @night) and @gifts.goldfish == old @gifts.goldfish
   claim @gifts.fetched() == old @gifts.fetched() + events.count(is_high_toss)
   claim every ride in @gifts.rides { ride.drop.lands_at > @night.now }
+  claim @score.follows(old @score, events)
 
-  for event in events {
+  for done, event in events {
+    invariant @score.follows(old @score, events[..done])
+
     @gifts.note(event, @night.now)
     @score.note(event)
   }
@@ -57,4 +78,8 @@ spec fn tosses_high(night: Night, is_held: Bool) -> Bool {
     and high_power <= night.kappa.press <= longest_dip
     and night.visit.stage != :apology
     and night.water.in_dish > 0
+}
+
+spec fn loses_a_drop(before: Night, after: Night) -> Bool {
+  after.water.kept() < before.water.kept()
 }

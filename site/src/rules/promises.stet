@@ -1,11 +1,12 @@
 // Rules that take more than one tick or one night to state. Each function here acts out a rule, and
 // claims how that ends. The page never calls them.
+import ./game { Game }
 import ./guests { nod_time }
 import ./kappa { brim, full_bend }
 import ./night { Night }
 import ./toss { longest_dip, ticks_per_second }
 import ./visit { apology_time }
-import ./water { longest_flight }
+import ./water { all_drops, longest_flight }
 
 // Take any two nights, whoever is bowing and however much has been spilled. If the same dip ends in
 // both, then drop for drop, the water goes as high and stays up as long.
@@ -81,6 +82,27 @@ pub fn make_apology(edit night: Night, button: [Bool; apology_time]) {
 
     night.step(button[done])
   }
+}
+
+// The multiplier only rises as a bow is returned, and then he still has every drop that he had at
+// its first lamp. That holds from the start of a game, however the button is pressed.
+pub fn raises_multiplier_unfairly(button: [Bool]) -> Bool {
+  claim not result
+
+  var game = Game {}, kept_at_lamp = all_drops
+  for is_held in button {
+    invariant if game.score.is_bow_clean { game.night.water.kept() >= kept_at_lamp }
+
+    if game.night.is_over() { break }
+    before = copy game
+    _ = game.step(is_held)
+    if game.night.visit.has_just_entered(:signaling) { kept_at_lamp = game.night.water.kept() }
+    is_earned = game.night.bows_returned > before.night.bows_returned
+      and game.night.water.kept() >= kept_at_lamp
+    if game.score.multiplier() > before.score.multiplier() and not is_earned { return true }
+  }
+
+  false
 }
 
 // In any round, a nod pleases the child, and all the water stays in the dish.

@@ -1,5 +1,5 @@
 // The crowd's applause.
-import ./events { Event }
+import ./events { Event, is_pleased }
 
 pub const bows_per_multiplier = 3
 pub const top_multiplier = 5
@@ -33,5 +33,21 @@ pub fn Score.note(edit self, event: Event) {
     }
     :slighted => @streak = 0
     else => {}
+  }
+}
+
+// What one tick's events do to the streak. On a first lamp's tick, nothing else bears on it.
+pub spec fn Score.follows(self, before: Score, events: [Event]) -> Bool {
+  is_reset = events.has(:spilled) or events.has(:slighted)
+  bows = events.count(is_pleased)
+  if events.has(:beat(0)) {
+    is_reset or bows > 0 or (@is_bow_clean and @streak == before.streak)
+  } else {
+    @is_bow_clean == (before.is_bow_clean and not events.has(:spilled))
+      and if not is_reset {
+        @streak == before.streak + (if @is_bow_clean { bows } else { 0 })
+      } else {
+        @streak <= (if @is_bow_clean { bows } else { 0 })
+      }
   }
 }
