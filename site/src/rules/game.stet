@@ -1,11 +1,18 @@
-// A night, with the applause and the gifts that it earns. Neither has any effect on the night.
+// A night, with the applause and the gifts that it earns, and the reasons for its spills. None of
+// those has any effect on the night.
 import ./events { Event, events_between, is_high_toss }
 import ./gifts { Gifts }
 import ./night { Night }
 import ./score { Score }
+import ./spills { Spills }
 import ./toss { high_power, longest_dip }
 
-pub data Game { night: Night = Night(), gifts: Gifts = Gifts {}, score: Score = Score {} }
+pub data Game {
+  night: Night = Night(),
+  gifts: Gifts = Gifts {},
+  score: Score = Score {},
+  spills: Spills = Spills(),
+}
 
 pub fn Game.step(edit self, is_held: Bool) -> List<Event> {
   // The night gets the button just as it is, so all that's proved of a night holds in a game.
@@ -46,6 +53,7 @@ pub fn Game.step(edit self, is_held: Bool) -> List<Event> {
   before = copy self
   @night.step(is_held)
   @gifts.land(@night.now)
+  @spills.note(before.night, @night)
 
   var events = events_between(before.night, @night)
   prove events.count(is_high_toss) == (if tosses_high(old @night, is_held) { 1 } else { 0 })

@@ -22,7 +22,7 @@ pub const beats_per_signal = 3
 // and to see that a bow is done and rise from it.
 pub const time_to_notice = 30
 pub const time_to_press_again = 10
-const time_to_rise = 18
+pub const time_to_rise = 18
 
 // A nod is a press of this many ticks.
 pub const nod_time = 3

@@ -3,6 +3,7 @@ import ./answer { model_holds }
 import ./game { Game }
 import ./guests { Guest, guest_at }
 import ./night { Night }
+import ./spills { Reason }
 import ./visit { Stage }
 
 pub fn hold(edit night: Night, ticks: Int) {
@@ -56,4 +57,42 @@ pub fn model_game(number: Int, stage: Stage) -> Game {
   }
 
   game
+}
+
+// The button on each tick, when it's left alone and held by turns, for these many ticks.
+pub fn button_for(spans: [Int]) -> List<Bool> {
+  var button = List<Bool>()
+  for i, ticks in spans { button.grow_by(ticks, i % 2 == 1) }
+  button
+}
+
+// Waits for the next first lamp, and plays these spans from there.
+pub fn play_from_lamp(edit game: Game, spans: [Int]) {
+  while not game.night.visit.has_just_entered(:signaling) { _ = game.step(false) }
+  for is_held in button_for(spans) { _ = game.step(is_held) }
+}
+
+// A guest, a round counting from 1, the spans to play from the first lamp, and what they lose.
+pub data Case { guest: Guest, round: Int, spans: List<Int>, lost: List<(Reason, Int)> }
+
+fn case(guest: Guest, round: Int, spans: [Int], lost: [(Reason, Int)]) -> Case {
+  Case { guest, round, spans, lost }
+}
+
+pub fn owners_cases() -> List<Case> {
+  [
+    case(:cook, 1, [60, 12, 12, 42], []),
+    case(:cook, 1, [60, 30, 12, 42], [(:held_too_long, 2)]),
+    case(:cook, 1, [60, 12, 12, 90], [(:rose_late, 26)]),
+    case(:cook, 1, [60, 12, 54, 48], [(:bowed_late, 26)]),
+    case(:cook, 1, [6, 12, 78, 48], [(:tossed_early, 47)]),
+    case(:cook, 1, [60, 3, 12, 90], [(:rose_late, 31), (:tossed_low, 29)]),
+    case(:mayor, 1, [60, 17, 12, 138], [(:tossed_low, 60)]),
+    case(:mayor, 1, [60, 18, 12, 138], []),
+    case(:mayor, 7, [60, 18, 12, 162], [(:tossed_low, 14)]),
+    case(:mayor, 7, [48, 24, 12, 162], []),
+    case(:cook, 1, [96, 18, 12, 66], []),
+    case(:cook, 7, [96, 18, 12, 66], [(:apology, 12)]),
+    case(:grandmother, 1, [], [(:apology, 24)]),
+  ]
 }
