@@ -27,9 +27,9 @@ pub fn spots(picture: Picture, area: Area, color: Color) -> List<(Int, Int)> {
 // Whether this text is in the picture, in this color, with no other letter touching it.
 pub fn shows(picture: Picture, text: Str, color: Color, scale: Int = 1) -> Bool {
   var sample = Picture(640)
-  write(edit sample, text, 4, 0, color, scale)
+  write(edit sample, text, 4, 0, :cream, scale)
   frame = Area { x: 0, y: 0, across: text_width(text, scale) + 8, down: 7 * scale }
-  dots = spots(sample, frame, color)
+  dots = spots(sample, frame, :cream)
   for y in 0..=270 - frame.down {
     for x in picture.left()..=picture.right() - frame.across {
       if dots.all(dot => picture.at(x + dot.0, y + dot.1) == color)
@@ -41,3 +41,5 @@ pub fn shows(picture: Picture, text: Str, color: Color, scale: Int = 1) -> Bool 
 
   false
 }
+
+expect not shows(Picture(216), "BOW", :ink)
