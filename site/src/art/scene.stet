@@ -9,6 +9,7 @@ import ./keepsakes { draw_balloons, draw_keepsakes }
 import ./lights { draw_blossom, draw_lanterns, draw_river }
 import ./onlookers { draw_confetti, draw_onlookers }
 import ./picture { Picture }
+import ./reasons { draw_reasons }
 import ./scoreboard { draw_scoreboard }
 
 // The festival has a `clock` of its own, in ticks, since it carries on when the night is over.
@@ -32,5 +33,6 @@ pub fn draw_scene(edit picture: Picture, game: Game, clock: Int) {
   draw_scoreboard(edit picture, game)
   if game.night.is_over() { return }
   draw_confetti(edit picture, game.night.visit)
+  draw_reasons(edit picture, game)
   draw_cues(edit picture, game)
 }
