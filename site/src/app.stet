@@ -1,7 +1,7 @@
 // The Very Polite Kappa, a festival game for one button.
 import icons { Icon }
 import widgets/shortcuts { Command }
-import ./captions { caption_for }
+import ./captions { account_of, caption_for }
 import ./play { BrowserWindowEvents, WindowEvents }
 import ./rules/timeline { to_micros }
 import ./saved
@@ -27,6 +27,12 @@ live caption = match play.phase {
   :ending | :over => summary()
 }
 
+live account = if play.phase is :ending | :over {
+  account_of(play.timeline.game.spills)
+} else {
+  ""
+}
+
 fn summary() -> Text {
   game = play.timeline.game
   bows = game.night.bows_returned.with_noun("bow", "bows")
@@ -45,6 +51,7 @@ view Page() {
     <Stage/>
     <footer>
       <p role="status">{@caption}</p>
+      <div class="sr-only account" aria-live="polite">{@account}</div>
       <PauseButton/>
       <MuteButton/>
     </footer>

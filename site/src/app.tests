@@ -636,3 +636,20 @@ test "applause that's taken back sets no record" with Frames = ChosenFrames {} {
 
 // Only a pleased guest's bubble is gold.
 fn is_guest_pleased(tab: BrowserTab) -> Bool { color_at(tab, 44, 128) == :gold }
+
+fn account_in(tab: BrowserTab) -> Text { tab.texts(css(".account[aria-live]")).join("") }
+
+const let_go_sooner = "Let go sooner, to toss the water before the dish tips."
+
+test "a screen reader gets the tally's reasons and advice, and the next night starts afresh" {
+  tab = begin_with_record(none)
+
+  // The second apology is over after 18.1 seconds.
+  wait(18500ms)
+  expect account_in(tab) == ""
+  hold_space(tab, 4s)
+  expect account_in(tab) == "Drops lost: Apology 24, Held too long 36. {let_go_sooner}"
+  play_again(tab)
+  hold_space(tab, 4s)
+  expect account_in(tab) == "Drops lost: Held too long 60. {let_go_sooner}"
+}

@@ -1,5 +1,6 @@
 // The line under the picture. In the first round it teaches the game, a guest at a time.
 import ./rules/guests { Guest, round_of }
+import ./rules/spills { Spills }
 import ./rules/visit { Visit }
 
 pub fn caption_for(visit: Visit) -> Text {
@@ -26,4 +27,11 @@ table lesson_from(guest: Guest) -> Str {
   :monk        => "The monk takes his time. Don't toss too soon."
   :wrestler    => "The wrestler wants a deep bow. Toss high, but don't dip so far that it pours."
   :mayor       => "The mayor! Only a toss above the lanterns will last through this bow."
+}
+
+// A card's reasons and advice, for a screen reader.
+pub fn account_of(spills: Spills) -> Text {
+  costliest = spills.costliest() else return ""
+  reasons = spills.tally().map(((reason, drops)) => "{reason.label} {drops}").join(", ")
+  "Drops lost: {reasons}. {costliest.advice}"
 }

@@ -1,8 +1,12 @@
 // What's written over the scene before a night, during a pause and at the end.
 import ../rules/game { Game }
+import ../rules/spills { Spills }
 import ./font { announce, text_width, write }
 import ./motion { wave }
 import ./picture { Color, Picture, pixel }
+
+const row_height = 9
+const letters_per_row = 30
 
 pub fn draw_title(edit picture: Picture, clock: Int) {
   announce(edit picture, "THE VERY POLITE", 0, 9, :cream, scale: 2)
@@ -31,8 +35,9 @@ pub fn draw_pause(edit picture: Picture, is_mid_press: Bool) {
 }
 
 pub fn draw_ending(edit picture: Picture, game: Game, best_applause: Int) {
-  draw_card(edit picture, 14, 126)
-  write_centered(edit picture, "THE DISH IS DRY", 24, 2)
+  ribbon_top = 80 + height_of(game.spills)
+  draw_card(edit picture, 4, ribbon_top + 17)
+  write_centered(edit picture, "THE DISH IS DRY", 12, 2)
   tally = [
     ("BOWS RETURNED", Int(game.night.bows_returned)),
     ("GOLDFISH", Int(game.gifts.goldfish)),
@@ -41,9 +46,51 @@ pub fn draw_ending(edit picture: Picture, game: Game, best_applause: Int) {
     ("BEST NIGHT", best_applause),
   ]
 
-  for row, (label, count) in tally { draw_tally_row(edit picture, label, count, 48 + 13 * row) }
-  picture.box(-92, 118, 184, 15, :gold)
-  write_centered(edit picture, reputation(game.night.bows_returned), 122, 1)
+  for row, (label, count) in tally {
+    draw_tally_row(edit picture, label, count, 32 + row_height * row)
+  }
+
+  draw_spills(edit picture, game.spills, 80)
+  picture.box(-92, ribbon_top, 184, 15, :gold)
+  write_centered(edit picture, reputation(game.night.bows_returned), ribbon_top + 4, 1)
+}
+
+fn height_of(spills: Spills) -> Int {
+  row_height * (2 + spills.tally().size + advice_rows(spills).size)
+}
+
+// The drops lost for each reason, and then the advice.
+fn draw_spills(edit picture: Picture, spills: Spills, top: Int) {
+  for x in [-92, 36] { picture.box(x, top + 3, 56, 1, :red) }
+  write_centered(edit picture, "DROPS LOST", top, 1, color: :red)
+  var y = top + row_height + 2
+  for (reason, drops) in spills.tally() {
+    draw_tally_row(edit picture, reason.label.upper_ascii(), drops, y)
+    y += row_height
+  }
+
+  for words in advice_rows(spills) {
+    write_centered(edit picture, words, y + 4, 1, color: :indigo)
+    y += row_height
+  }
+}
+
+fn advice_rows(spills: Spills) -> List<Text> {
+  reason = spills.costliest() else return []
+  wrapped(reason.advice.upper_ascii())
+}
+
+fn wrapped(sentence: Str) -> List<Text> {
+  var rows = List<Text>()
+  for word in sentence.words() {
+    if rows.last() is some(row) and row.size + 1 + word.size <= letters_per_row {
+      rows[rows.size - 1].add(" {word}")
+    } else {
+      rows.push(word)
+    }
+  }
+
+  rows
 }
 
 table reputation(bows_returned: Size) -> Str {
@@ -71,6 +118,6 @@ fn draw_card(edit picture: Picture, top: Int, tall: Int) {
   picture.box(-97, top + 3, 194, tall - 6, :cream)
 }
 
-fn write_centered(edit picture: Picture, words: Str, y: Int, scale: Int) {
-  write(edit picture, words, -text_width(words, scale) / 2, y, :ink, scale)
+fn write_centered(edit picture: Picture, words: Str, y: Int, scale: Int, color: Color = :ink) {
+  write(edit picture, words, -text_width(words, scale) / 2, y, color, scale)
 }

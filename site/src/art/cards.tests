@@ -1,4 +1,5 @@
-import ../rules/playing { model_game, play }
+import ../rules/playing { model_game, play, play_from_lamp }
+import ../rules/spills { Reason }
 import ./reading { shows }
 
 test "the ending tallies the night" {
@@ -20,4 +21,42 @@ test "every reputation can be lettered, and fits its ribbon" {
   var picture = Picture(216)
   write_centered(edit picture, words, 0, 1)
   expect text_width(words) <= 184
+}
+
+test "the tally has each reason that cost a drop, and advice on the costliest" {
+  var game = Game {}
+  while game.night.visit.number < 2 { play(edit game, false, 1) }
+  play(edit game, true, 300)
+  var picture = Picture(216)
+  draw_ending(edit picture, game, 0)
+  expect shows(picture, "APOLOGY               24", :ink)
+  expect shows(picture, "HELD TOO LONG         36", :ink)
+  expect Reason.all.count(reason => shows(picture, reason.label.upper_ascii(), :ink)) == 2
+  expect shows(picture, "LET GO SOONER, TO TOSS THE", :indigo)
+  expect shows(picture, "WATER BEFORE THE DISH TIPS.", :indigo)
+}
+
+test "a tally of all six reasons stops short of his face" {
+  var game = Game {}
+  answers: List<List<Int>> = [
+    [1],
+    [60, 12, 48, 44],
+    [50, 5, 5, 54],
+    [12, 14, 40, 56],
+    [60, 14, 12, 86],
+  ]
+  for spans in answers { play_from_lamp(edit game, spans) }
+  play_from_lamp(edit game, [0, 300])
+  var picture = Picture(216)
+  draw_ending(edit picture, game, 0)
+  expect Reason.all.all(reason => shows(picture, reason.label.upper_ascii(), :ink))
+  expect picture.at(0, 189) == :red and picture.at(0, 192) == :ink
+}
+
+test "every piece of advice can be lettered, in two rows" {
+  advice = Reason.all[each(0..6)].advice.upper_ascii()
+  var picture = Picture(216)
+  write_centered(edit picture, advice, 0, 1)
+  rows = wrapped(advice)
+  expect rows.size == 2 and rows.join(" ") == advice and rows.all(row => text_width(row) <= 184)
 }

@@ -1,7 +1,7 @@
 // Lettering in whole pixels, since the browser's text would blend the colors.
 import ./picture { Color, Picture }
 
-const letters = "ABCDEFGHIJKLMNOPQRSTUVWXYZ0123456789!+x "
+const letters = "ABCDEFGHIJKLMNOPQRSTUVWXYZ0123456789!+x .,"
 const letters_per_band = 14
 
 // Each of these includes a pixel of space.
@@ -25,13 +25,13 @@ const sheet_text = """
   #...# #.... #..#. #..#. ....# ..#.. #...# .#.#. ##.## #...# ..#.. #.... #...# ..#..
   .###. #.... .##.# #...# ####. ..#.. .###. ..#.. #...# #...# ..#.. ##### .###. .###.
 
-  .###. ####. ...#. ##### .###. ##### .###. .###. ..#.. ..... ..... .....
-  #...# ....# ..##. #.... #.... ....# #...# #...# ..#.. ..#.. ..... .....
-  ....# ....# .#.#. ####. #.... ...#. #...# #...# ..#.. ..#.. #...# .....
-  ..##. .###. #..#. ....# ####. ..#.. .###. .#### ..#.. ##### .#.#. .....
-  .#... ....# ##### ....# #...# ..#.. #...# ....# ..#.. ..#.. ..#.. .....
-  #.... ....# ...#. #...# #...# ..#.. #...# ....# ..... ..#.. .#.#. .....
-  ##### ####. ...#. .###. .###. ..#.. .###. .###. ..#.. ..... #...# .....
+  .###. ####. ...#. ##### .###. ##### .###. .###. ..#.. ..... ..... ..... ..... .....
+  #...# ....# ..##. #.... #.... ....# #...# #...# ..#.. ..#.. ..... ..... ..... .....
+  ....# ....# .#.#. ####. #.... ...#. #...# #...# ..#.. ..#.. #...# ..... ..... .....
+  ..##. .###. #..#. ....# ####. ..#.. .###. .#### ..#.. ##### .#.#. ..... ..... .....
+  .#... ....# ##### ....# #...# ..#.. #...# ....# ..#.. ..#.. ..#.. ..... ..... .##..
+  #.... ....# ...#. #...# #...# ..#.. #...# ....# ..... ..#.. .#.#. ..... .##.. ..#..
+  ##### ####. ...#. .###. .###. ..#.. .###. .###. ..#.. ..... #...# ..... .##.. .#...
   """
 
 const sheet: List<Text> = sheet_text.lines().map(line => "{line}")

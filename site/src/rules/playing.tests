@@ -68,7 +68,11 @@ pub fn button_for(spans: [Int]) -> List<Bool> {
 
 // Waits for the next first lamp, and plays these spans from there.
 pub fn play_from_lamp(edit game: Game, spans: [Int]) {
-  while not game.night.visit.has_just_entered(:signaling) { _ = game.step(false) }
+  while not game.night.visit.has_just_entered(:signaling) {
+    if game.night.is_over() { panic("no lamp was lit") }
+    _ = game.step(false)
+  }
+
   for is_held in button_for(spans) { _ = game.step(is_held) }
 }
 
