@@ -21,7 +21,7 @@ pub spec fn is_high_toss(event: Event) -> Bool { event is :tossed(drop) and drop
 pub spec fn is_pleased(event: Event) -> Bool { event is :pleased(_) }
 
 pub fn events_between(before: Night, after: Night) -> List<Event> {
-  claim result.has(:dried_up) == after.is_over()
+  claim result.has(:dried_up) == after.water.is_dry()
   claim every event in result {
     if event is :tossed(drop) { drop.lands_at > after.now }
   }
@@ -43,7 +43,7 @@ pub fn events_between(before: Night, after: Night) -> List<Event> {
   if after.water.in_dish > before.water.in_dish { events.push(:caught(after.water.in_dish)) }
   if after.water.kept() < before.water.kept() { events.push(:spilled) }
   if guest_event(after.visit) is some(event) { events.push(event) }
-  if after.is_over() { events.push(:dried_up) }
+  if after.water.is_dry() { events.push(:dried_up) }
   events
 }
 

@@ -18,8 +18,8 @@ pub fn Game.step(edit self, is_held: Bool) -> List<Event> {
   // The night gets the button just as it is, so all that's proved of a night holds in a game.
   claim (old @night).after_tick(is_held) == @night
 
-  // The page hears that the night has ended on the tick that it does, and on no other.
-  claim result.has(:dried_up) == (@night.is_over() and not (old @night).is_over())
+  // The page hears that the dish has run dry on the tick that it does, and on no other.
+  claim result.has(:dried_up) == (@night.water.is_dry() and not (old @night).water.is_dry())
 
   // Each high toss fetches one gift, and nothing else does. None is lost on the way down.
   claim @gifts.fetched()

@@ -1,5 +1,5 @@
 // A night at the festival. All that happens in it follows from the ticks on which the button is
-// held.
+// held. A try, in practice, is a night that has only one visit.
 import ./kappa { Kappa, full_bend }
 import ./toss { toss_for }
 import ./visit { Glance, Visit, apology_time }
@@ -11,6 +11,8 @@ pub type Night {
   pub readonly water: Water,
   pub readonly visit: Visit,
   pub readonly bows_returned: Size,
+  // The number of a try's visit.
+  pub readonly only_visit: Size?,
 }
   claim every drop in @water.tossed {
     drop.left_at <= @now < drop.lands_at and 0 <= drop.rank < all_drops
@@ -35,25 +37,39 @@ pub type Night {
       and @water.tossed.is_empty()
   }
 
-pub fn Night.new(first_guest: Size = 0) -> Night {
+pub fn Night.new(first_guest: Size = 0, is_try: Bool = false) -> Night {
   Night {
     now: 0,
     kappa: Kappa {},
     water: Water(),
     visit: Visit { number: first_guest },
     bows_returned: 0,
+    only_visit: if is_try { first_guest } else { none },
   }
 }
 
-pub fn Night.is_over(self) -> Bool { @water.is_dry() }
+pub fn Night.is_try(self) -> Bool { @only_visit is not none }
+
+// A try's guest is done. The next in line stays `arriving`, and is never seen.
+pub fn Night.has_nobody_left(self) -> Bool { @is_try() and @only_visit != @visit.number }
+
+pub fn Night.is_over(self) -> Bool {
+  @water.is_dry() or (@has_nobody_left() and @kappa.is_upright() and @water.in_air() == 0)
+}
 
 pub fn Night.step(edit self, is_held: Bool) {
-  // The night goes on until the last drop is on the ground, and then nothing more happens.
-  claim if old @water.on_ground == all_drops {
+  // The night goes on until the last drop is on the ground, and then nothing more happens. A try
+  // also ends once its guest is done, and he's upright with no water in the air.
+  spec is_at_rest =
+    old @kappa == Kappa {} and old @water.in_dish + old @water.on_ground == all_drops
+  claim if old @water.on_ground == all_drops or ((old self).has_nobody_left() and is_at_rest) {
     identical(self, old self)
   } else {
     @now == old @now + 1
   }
+
+  // A night never turns into a try, nor a try into a night.
+  claim @only_visit == old @only_visit
 
   // Outside an apology, a press lasts for just the ticks that the button is down.
   claim if @now > old @now and @visit.stage != :apology {
@@ -128,7 +144,7 @@ pub fn Night.step(edit self, is_held: Bool) {
   @water.step(@kappa, @now)
   @visit.step(Glance {
     bend: @kappa.bend,
-    is_ready: @kappa.is_upright() and @water.tossed.is_empty(),
+    is_ready: @kappa.is_upright() and @water.tossed.is_empty() and not @has_nobody_left(),
   })
 
   if @visit.has_just_entered(:pleased) { @bows_returned += 1 }

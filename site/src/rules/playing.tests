@@ -3,6 +3,7 @@ import ./answer { model_holds }
 import ./game { Game }
 import ./guests { Guest, guest_at }
 import ./night { Night }
+import ./practice { Lesson }
 import ./spills { Reason }
 import ./visit { Stage }
 
@@ -74,6 +75,14 @@ pub fn play_from_lamp(edit game: Game, spans: [Int]) {
   }
 
   for is_held in button_for(spans) { _ = game.step(is_held) }
+}
+
+// Plays these spans from the first lamp, and then leaves the button alone until the try ends.
+pub fn played_try(lesson: Lesson, spans: [Int]) -> Game {
+  var game = lesson.new_try()
+  play_from_lamp(edit game, spans)
+  while not game.night.is_over() { _ = game.step(false) }
+  game
 }
 
 // A guest, a round counting from 1, the spans to play from the first lamp, and what they lose.

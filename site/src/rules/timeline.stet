@@ -56,7 +56,8 @@ pub fn Timeline.advance_to(edit self, time: Micros) -> List<Event> {
     @skips_since_change == old @skips_since_change + [stall]
   }
 
-  claim result.has(:dried_up) == (@game.night.is_over() and not (old @game.night).is_over())
+  claim result.has(:dried_up)
+    == (@game.night.water.is_dry() and not (old @game.night).water.is_dry())
 
   if time - @latest_time > longest_gap { @skip_to(time) }
   @latest_time = max(@latest_time, time)
@@ -71,11 +72,13 @@ fn Timeline.play_up_to(edit self, ticks: Int) -> List<Event> {
   })
 
   claim @ticks_since_change == max(old @ticks_since_change, ticks)
-  claim result.has(:dried_up) == (@game.night.is_over() and not (old @game.night).is_over())
+  claim result.has(:dried_up)
+    == (@game.night.water.is_dry() and not (old @game.night).water.is_dry())
 
   var events = List<Event>()
   while @ticks_since_change < ticks {
-    invariant @game.night.is_over() == ((old @game.night).is_over() or events.has(:dried_up))
+    invariant @game.night.water.is_dry()
+      == ((old @game.night).water.is_dry() or events.has(:dried_up))
 
     events.append(@game.step(@is_held))
     @ticks_since_change += 1
@@ -89,7 +92,9 @@ pub fn Timeline.stop_at(edit self, time: Micros) -> List<Event> {
   claim @has_same_change_as(old self) and @latest_time == time
   claim @ticks_since_change == @ticks_owed(time)
   claim if (old self).is_unbroken_until(time) { @skips_since_change.is_empty() }
-  claim if @game.night.is_over() and not (old @game.night).is_over() { result.has(:dried_up) }
+  claim if @game.night.water.is_dry() and not (old @game.night).water.is_dry() {
+    result.has(:dried_up)
+  }
 
   events = @settle_at(time)
   @latest_time = time
@@ -125,7 +130,9 @@ pub fn Timeline.set_button(edit self, is_held: Bool, time: Micros) -> List<Event
     @game_at_change.night == old @game.night and @latest_time == time
   }
 
-  claim if @game.night.is_over() and not (old @game.night).is_over() { result.has(:dried_up) }
+  claim if @game.night.water.is_dry() and not (old @game.night).water.is_dry() {
+    result.has(:dried_up)
+  }
 
   if is_held == @is_held { return [] }
   events = @settle_at(time)
@@ -163,7 +170,7 @@ fn Timeline.forget_skips_after(edit self, time: Micros) {
 // A busy page can hear of a change after it has played a later frame, and those ticks are undone.
 fn Timeline.rewind_to(edit self, time: Micros) {
   proved require @ticks_owed(time) <= @ticks_since_change
-  claim if @game.night.is_over() { (old @game.night).is_over() }
+  claim if @game.night.water.is_dry() { (old @game.night).water.is_dry() }
 
   proof stays_over(@game_at_change.night, @is_held, @ticks_owed(time), @ticks_since_change)
   @game = @game_at_change

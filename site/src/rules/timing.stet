@@ -74,8 +74,8 @@ proof fn ticks_add_up(start: Night, middle: Night, is_held: Bool, first: Int, se
 
 proof fn stays_over(start: Night, is_held: Bool, earlier: Int, later: Int) {
   require 0 <= earlier <= later
-  claim if start.after_ticks(is_held, later) is some(last) and not last.is_over() {
-    start.after_ticks(is_held, earlier) is some(night) and not night.is_over()
+  claim if start.after_ticks(is_held, later) is some(last) and not last.water.is_dry() {
+    start.after_ticks(is_held, earlier) is some(night) and not night.water.is_dry()
   }
 
   if earlier < later { stays_over(start, is_held, earlier, later - 1) }
