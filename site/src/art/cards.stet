@@ -1,5 +1,6 @@
-// What's written over the scene before a night, during a pause and at the end.
+// What's written over the scene before a night or a try, during a pause and at the end.
 import ../rules/game { Game }
+import ../rules/practice { Lesson, is_clean_try }
 import ../rules/spills { Spills }
 import ./font { announce, text_width, write }
 import ./motion { wave }
@@ -53,6 +54,30 @@ pub fn draw_ending(edit picture: Picture, game: Game, best_applause: Int) {
   draw_spills(edit picture, game.spills, 80)
   picture.box(-92, ribbon_top, 184, 15, :gold)
   write_centered(edit picture, reputation(game.night.bows_returned), ribbon_top + 4, 1)
+}
+
+pub fn draw_lesson(edit picture: Picture, lesson: Lesson) {
+  draw_short_card(edit picture, lesson.guest.title.upper_ascii(), "AS IN ROUND {lesson.round}")
+  draw_prompt(edit picture, "PRESS SPACE OR TAP TO TRY")
+}
+
+pub fn draw_verdict(edit picture: Picture, game: Game) {
+  if is_clean_try(game.night) {
+    draw_short_card(edit picture, "A CLEAN TRY!", "NOT A DROP WAS LOST")
+  } else {
+    draw_card(edit picture, 34, 35 + height_of(game.spills))
+    heading = if game.night.water.is_dry() { "THE DISH IS DRY" } else { "NOT QUITE" }
+    write_centered(edit picture, heading, 44, 2)
+    draw_spills(edit picture, game.spills, 64)
+  }
+
+  draw_prompt(edit picture, "PRESS SPACE OR TAP TO TRY AGAIN")
+}
+
+fn draw_short_card(edit picture: Picture, heading: Str, words: Str) {
+  draw_card(edit picture, 34, 46)
+  write_centered(edit picture, heading, 44, 2)
+  write_centered(edit picture, words, 64, 1)
 }
 
 fn height_of(spills: Spills) -> Int {

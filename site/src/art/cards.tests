@@ -1,4 +1,4 @@
-import ../rules/playing { model_game, play, play_from_lamp }
+import ../rules/playing { model_game, play, play_from_lamp, played_try }
 import ../rules/spills { Reason }
 import ./reading { shows }
 
@@ -59,4 +59,31 @@ test "every piece of advice can be lettered, in two rows" {
   write_centered(edit picture, advice, 0, 1)
   rows = wrapped(advice)
   expect rows.size == 2 and rows.join(" ") == advice and rows.all(row => text_width(row) <= 184)
+}
+
+fn verdict_on(spans: [Int]) -> Picture {
+  var picture = Picture(216)
+  draw_verdict(edit picture, played_try(Lesson { guest: :cook, round: 1 }, spans))
+  picture
+}
+
+test "a verdict says that the try was clean, or else gives the reasons and the advice" {
+  clean = verdict_on([60, 12, 12, 42])
+  expect shows(clean, "A CLEAN TRY!", :ink, scale: 2) and not shows(clean, "DROPS LOST", :red)
+
+  spilled = verdict_on([60, 30, 12, 42])
+  expect shows(spilled, "NOT QUITE", :ink, scale: 2) and shows(spilled, "DROPS LOST", :red)
+  expect shows(spilled, "HELD TOO LONG          2", :ink)
+
+  dry = verdict_on([60, 3, 12, 90])
+  expect shows(dry, "THE DISH IS DRY", :ink, scale: 2)
+  expect shows(dry, "ROSE LATE             31", :ink)
+    and shows(dry, "TOSSED LOW            29", :ink)
+  expect shows(dry, "RISE AS SOON AS THE BOW IS", :indigo)
+}
+
+test "before the first try, a card names the guest and the round" {
+  var picture = Picture(216)
+  draw_lesson(edit picture, Lesson { guest: :grandmother, round: 7 })
+  expect shows(picture, "THE GRANDMOTHER", :ink, scale: 2) and shows(picture, "AS IN ROUND 7", :ink)
 }

@@ -34,6 +34,11 @@ pub fn draw_crowd(edit picture: Picture, visit: Visit, now: Int) {
   }
 }
 
+// A try's guest has no line to come from, and stays for the next try.
+pub fn draw_only_guest(edit picture: Picture, guest: Guest, visit: Visit) {
+  draw_guest(edit picture, guest, greeting_stance(visit))
+}
+
 // Place 0 is in front of the kappa. Everyone steps up a place when a visit begins.
 pub fn stance_at(place: Int, visit: Visit, now: Int) -> Stance {
   x = mix(line_x(place + 1), line_x(place), progress(visit.age, walk_time))

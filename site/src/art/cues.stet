@@ -43,7 +43,8 @@ pub fn draw_cues(edit picture: Picture, game: Game) {
     :bowing => draw_wait(edit picture, visit)
     :pleased => {
       draw_bubble(edit picture, praise_from(visit.guest()), :gold)
-      write_in_bubble(edit picture, "+{game.score.latest_award}", 16)
+      reward = if game.night.is_try() { "THANKS!" } else { "+{game.score.latest_award}" }
+      write_in_bubble(edit picture, reward, 16)
     }
     :slighted => {
       draw_bubble(edit picture, "OH DEAR!", :pink)

@@ -24,7 +24,7 @@ pub fn posture_at(bend: Int) -> Posture {
 type Mood = calm | watchful | serene | delighted | flustered
 
 fn mood_of(night: Night) -> Mood {
-  if night.is_over() { return :serene }
+  if night.water.is_dry() { return :serene }
   if night.visit.stage is :slighted | :apology or not night.water.spilled.is_empty() {
     return :flustered
   }
@@ -38,7 +38,7 @@ fn mood_of(night: Night) -> Mood {
 
 // Without his water he has no strength, and sinks to his knees.
 pub fn posture_of(night: Night) -> Posture {
-  posture_at(if night.is_over() { brim + 1 } else { night.kappa.bend })
+  posture_at(if night.water.is_dry() { brim + 1 } else { night.kappa.bend })
 }
 
 pub fn draw_kappa(edit picture: Picture, night: Night) {

@@ -44,8 +44,11 @@ const bowl: List<Shape> = [dome(0, -7, 19, -17, :cream).inked(), dome(0, -5, 17,
 pub fn draw_balloons(edit picture: Picture, game: Game, clock: Int) {
   visit = game.night.visit
   for place in 0..guests_in_view {
-    if guest_at(visit.number + place) == :child and (place > 0 or visit.bows_made == 0) {
+    if guest_at(visit.number + place) != :child or (place == 0 and visit.bows_made > 0) { continue }
+    if not game.night.is_try() {
       draw_balloon(edit picture, hand_of_child_at(stance_at(place, visit, clock).x), clock)
+    } else if game.night.only_visit == visit.number + place {
+      draw_balloon(edit picture, hand_of_child_at(F64(guest_x)), clock)
     }
   }
 
@@ -77,7 +80,7 @@ pub fn draw_keepsakes(edit picture: Picture, game: Game, clock: Int) {
   for ride in game.gifts.rides { draw_ride(edit picture, ride, game.night.now) }
 
   home = home_of(game.night)
-  if game.night.is_over() {
+  if game.night.water.is_dry() {
     if game.gifts.goldfish == 0 { return }
     draw(edit picture, bowl, home)
   }
@@ -104,7 +107,7 @@ fn draw_swimmer(edit picture: Picture, number: Int, count: Int, home: Pose, cloc
 
 // They go up with the water when it's tossed. When the dish is dry, somebody fetches them a bowl.
 fn home_of(night: Night) -> Pose {
-  if night.is_over() { return pose_at((F64(kappa_x - 33), F64(ground - 9))) }
+  if night.water.is_dry() { return pose_at((F64(kappa_x - 33), F64(ground - 9))) }
   leading =
     night.water.tossed.first_where(drop => drop.rank == 0) else return posture_of(night).dish
   pose_at(flight_position(leading, night.now))

@@ -1,5 +1,6 @@
 import ../rules/gifts { Gifts }
-import ../rules/playing { model_game, play }
+import ../rules/playing { model_game, play, played_try }
+import ../rules/practice { Lesson }
 import ./drops { draw_pool }
 import ./picture { Color }
 import ./reading { Area, sketch, spots }
@@ -81,4 +82,11 @@ test "seven rounds' goldfish can be counted by their eyes, for most of a lap" {
 
 test "the water shows, however many goldfish there are" (goldfish: u8, clock: u8) {
   expect spots(dish_with(goldfish, clock), dish, :water).size > 40
+}
+
+test "in a try, the child has her goldfish, and the mayor's petals are still afloat at the end" {
+  expect places_of(Lesson { guest: :child, round: 3 }.new_try(), :gold) == [true, false, false]
+  ended = played_try(Lesson { guest: :mayor, round: 7 }, [48, 24, 12, 162])
+  expect places_of(ended, :gold) == [false, false, false]
+  expect places_of(ended, :pink) == [false, false, true]
 }

@@ -1,9 +1,11 @@
 import ../rules/answer { model_holds }
+import ../rules/guests { Guest }
 import ../rules/night { Night }
-import ../rules/playing { model_game, play }
+import ../rules/playing { model_game, play, play_from_lamp, played_try }
+import ../rules/practice { Lesson }
 import ./backdrop { backdrop }
 import ./picture { Color }
-import ./reading { Area, shows, spots }
+import ./reading { Area, shows, sketch, spots }
 
 // Among other things, this finds any word that the font lacks a letter for.
 test "every guest's visit can be drawn, whether it's answered or not" {
@@ -72,4 +74,34 @@ test "the whole scene has the signal, the score and the goldfish" {
   draw_scene(edit picture, model_game(10, :signaling), 0)
   expect shows(picture, "DEEP BOW", :ink) and shows(picture, "1210", :gold)
   expect spots(picture, Area { x: -73, y: 166, across: 38, down: 8 }, :red).size > 30
+}
+
+test "a try is marked as practice, shows no applause, and keeps its round to the end" {
+  var game = Lesson { guest: :mayor, round: 1 }.new_try()
+  play_from_lamp(edit game, [60, 18, 12, 138])
+  pleased = scene_of(game, 0)
+  expect shows(pleased, "THANKS!", :ink) and not shows(pleased, "+100", :ink)
+  expect shows(pleased, "PRACTICE", :green)
+  expect spots(pleased, Area { x: -240, y: 252, across: 480, down: 18 }, :gold).is_empty()
+  play(edit game, false, 200)
+  expect game.night.is_over() and shows(scene_of(game, 0), "ROUND 1", :cream)
+}
+
+test "nobody else is seen in a try, and its guest is still there at the end" {
+  lesson = Lesson { guest: Guest.all[each(0..8)], round: 2 }
+  (first, last) = (scene_of(lesson.new_try(), 0), scene_of(played_try(lesson, []), 0))
+  line = Area { x: 100, y: 200, across: 140, down: 45 }
+  for scene in [first, last] {
+    expect spots(scene, line, :ink).size == line.across * line.down
+  }
+
+  guest = Area { x: 52, y: 200, across: 30, down: 40 }
+  expect sketch(last, guest) == sketch(first, guest) and spots(last, guest, :ink).size < 1000
+}
+
+test "he ends a clean try on his feet" {
+  cook = Lesson { guest: :cook, round: 1 }
+  body = Area { x: -90, y: 195, across: 80, down: 45 }
+  expect sketch(scene_of(played_try(cook, [60, 12, 12, 42]), 0), body)
+    == sketch(scene_of(Game {}, 0), body)
 }
