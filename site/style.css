@@ -23,6 +23,7 @@ main {
 canvas { display: block; width: 100%; height: 100%; object-fit: contain; image-rendering: pixelated; }
 
 .stage {
+  grid-area: 1 / 1;
   display: grid;
   grid-template: minmax(0, 1fr) auto / minmax(0, 1fr);
   cursor: pointer;
@@ -51,6 +52,58 @@ canvas { display: block; width: 100%; height: 100%; object-fit: contain; image-r
   .pad { display: block; }
 }
 
+/* The stamp card lies over the picture, and its rows shrink to fit a short window. */
+.picker {
+  z-index: 1;
+  display: flex;
+  flex-direction: column;
+  grid-area: 1 / 1;
+  place-self: center;
+  width: min(100% - 0.5rem, 36rem);
+  height: min(100% - 0.5rem, 32rem);
+  overflow: auto;
+  font-size: clamp(0.75rem, 3.4vmin, 1rem);
+  color: var(--ink);
+  background: var(--cream);
+  border: 4px solid var(--red);
+  scrollbar-color: var(--red) var(--cream);
+}
+
+.picker h2 {
+  padding: 0.75rem;
+  margin: 0;
+  font: inherit;
+  font-size: 1.25em;
+  color: var(--ink);
+  text-align: center;
+  text-transform: uppercase;
+  background: var(--gold);
+}
+
+.stamp-card { display: grid; flex: 1; grid-template-rows: auto repeat(8, minmax(1.5rem, 1fr)); padding: 1vmin; }
+.stamp-card [role=row] { display: grid; grid-template-columns: 11.5ch repeat(7, minmax(0, 1fr)); }
+.stamp-card [role=columnheader] { color: var(--indigo); text-align: center; }
+.stamp-card [role=columnheader]:first-child { text-align: end; }
+.stamp-card [role=rowheader] { align-self: center; text-transform: capitalize; }
+.stamp-card [role=gridcell] { position: relative; }
+
+.stamp-card button {
+  all: unset;
+  position: absolute;
+  inset: 0;
+  cursor: pointer;
+  outline: 1px solid var(--indigo);
+  outline-offset: -3px;
+  -webkit-tap-highlight-color: transparent;
+}
+
+.stamp-card button:is(:hover, :focus) { background: var(--gold); }
+.stamp-card button:focus { outline: 3px solid var(--ink); }
+
+@media (max-height: 30rem) {
+  .picker h2 { display: none; }
+}
+
 footer {
   display: flex;
   gap: 0.5rem;
@@ -76,12 +129,23 @@ footer button:hover:enabled { color: var(--ink); background: var(--gold); }
 footer button:disabled { color: var(--indigo); background: var(--ink); opacity: 1; }
 footer button:focus-visible { outline: 3px solid var(--gold); }
 
+/* Practice has four buttons, which leave the caption less width. */
+@media (max-width: 68rem) {
+  .practice p { min-height: 3lh; }
+}
+
 @media (max-width: 56rem) {
   footer { font-size: 0.8125rem; }
+  footer button { flex-direction: column; gap: 0; min-width: 4rem; padding: 0.125rem 0.25rem; font-size: 0.8125rem; }
+}
+
+@media (max-width: 40rem) {
+  .practice p { min-height: 4lh; }
 }
 
 /* On a phone that's held upright, the caption has a row of its own. */
-@media (max-width: 40rem) {
+@media (max-width: 40rem) and (orientation: portrait) {
   footer { flex-wrap: wrap; font-size: 0.9375rem; }
+  footer button { flex: 1; max-width: 7.5rem; }
   footer p { flex-basis: 100%; min-height: 4lh; text-align: center; }
 }

@@ -1,11 +1,13 @@
 // The Very Polite Kappa, a festival game for one button.
 import icons { Icon }
 import widgets/shortcuts { Command }
-import ./captions { account_of, caption_for }
+import ./captions { account_of, caption_for, caption_for_try }
 import ./play { BrowserWindowEvents, WindowEvents }
+import ./rules/practice { is_clean_try }
 import ./rules/timeline { to_micros }
 import ./saved
 import ./screen { BrowserFrames, Frames, Screen }
+import ./stamp_card { StampCard }
 
 with Frames = BrowserFrames {}
 with WindowEvents = BrowserWindowEvents {}
@@ -23,11 +25,16 @@ var listener = shortcuts.Listener()
 live caption = match play.phase {
   :title =>
     "Hold to bend, and let go to spring up. Toss the water, bow beneath it, and rise for the catch."
+  :playing | :paused if play.is_practice =>
+    "Practice: {caption_for_try(play.lesson, play.timeline.game.night.visit)}"
   :playing | :paused => caption_for(play.timeline.game.night.visit)
   :ending | :over => summary()
+  :picking => "Practice: Pick a guest and a round."
+  :ready => "Practice: Press to try {play.lesson.guest.title} in round {play.lesson.round}."
+  :judging | :judged => "Practice: {verdict_on_try()}"
 }
 
-live account = if play.phase is :ending | :over {
+live account = if play.phase is :ending | :over | :judging | :judged {
   account_of(play.timeline.game.spills)
 } else {
   ""
@@ -45,13 +52,24 @@ fn summary() -> Text {
   "He returned {bows}, for {game.score.applause} applause. {verdict}"
 }
 
+fn verdict_on_try() -> Text {
+  night = play.timeline.game.night
+  if is_clean_try(night) {
+    "A clean try!"
+  } else {
+    "He lost {night.water.on_ground.with_noun("drop", "drops")}."
+  }
+}
+
 view Page() {
   <main class="dark" on.keydown={press_key(event)} on.keyup={release_key(event)}>
     <h1 class="sr-only">"The Very Polite Kappa"</h1>
     <Stage/>
-    <footer>
+    if play.phase == :picking { <StampCard/> }
+    <footer class.practice={play.is_practice}>
       <p role="status">{@caption}</p>
       <div class="sr-only account" aria-live="polite">{@account}</div>
+      <PracticeButtons/>
       <PauseButton/>
       <MuteButton/>
     </footer>
@@ -59,8 +77,10 @@ view Page() {
 }
 
 // Space bends the kappa even while a button has the focus, as it does after a click. Enter works
-// that button.
-fn is_game_key(event: KeyEvent) -> Bool { event.key is " " | "ArrowDown" }
+// that button. The stamp card needs both keys for itself.
+fn is_game_key(event: KeyEvent) -> Bool {
+  event.key is " " | "ArrowDown" and play.phase != :picking
+}
 
 fn press_key(event: KeyEvent) {
   if is_game_key(event) { event.prevent_default() }
@@ -96,18 +116,42 @@ view Stage() {
     on.contextmenu.prevent={}
   >
     <Screen/>
-    <div class="pad" class.held={play.phase == :playing and play.timeline.is_held}>
-      {pad_label(play.phase)}
-    </div>
+    if pad_label(play.phase) is some(label) {
+      <div class="pad" class.held={play.phase == :playing and play.timeline.is_held}>{label}</div>
+    }
   </div>
 }
 
-table pad_label(phase: play.Phase) -> Str {
-  :title   => "Begin"
-  :playing => "Hold to bend"
-  :paused  => "Go on"
-  :ending  => "Good night"
-  :over    => "Play again"
+table pad_label(phase: play.Phase) -> Str? {
+  :title              => "Begin"
+  :playing            => "Hold to bend"
+  :paused             => "Go on"
+  :ending             => "Good night"
+  :over               => "Play again"
+  :picking            => none
+  :ready              => "Try"
+  :judging or :judged => "Try again"
+}
+
+view PracticeButtons() {
+  if play.is_practice {
+    <button on.click={play.go_to_title(to_micros(event.time_stamp))}>
+      <Icon name={icons.house}/>
+      "Title"
+    </button>
+    <button
+      disabled={play.phase == :picking}
+      on.click={play.go_to_picker(to_micros(event.time_stamp))}
+    >
+      <Icon name={icons.stamp}/>
+      "Pick"
+    </button>
+  } else if play.phase is :title | :ending | :over {
+    <button on.click={play.go_to_picker(to_micros(event.time_stamp))}>
+      <Icon name={icons.stamp}/>
+      "Practice"
+    </button>
+  }
 }
 
 view PauseButton() {

@@ -483,12 +483,17 @@ test "each way of leaving pauses, and forgets what's held" with WindowEvents = F
 }
 
 // Few frames and a narrow picture make whole nights quick to test.
-fn begin_with_record(record: Str?) -> BrowserTab {
+fn open_with_record(record: Str?) -> BrowserTab {
   tab = open_blank_tab()
   if record is not none { tab.store(:local, "best-applause", record) }
   tab.resize(216, 400)
   tab.visit("/")
   tab.set_frame_rate(2)
+  tab
+}
+
+fn begin_with_record(record: Str?) -> BrowserTab {
+  tab = open_with_record(record)
   tab.press("space")
   tab
 }
@@ -652,4 +657,120 @@ test "a screen reader gets the tally's reasons and advice, and the next night st
   play_again(tab)
   hold_space(tab, 4s)
   expect account_in(tab) == "Drops lost: Held too long 60. {let_go_sooner}"
+}
+
+// Begins at the title, and picks a square of the stamp card.
+fn practice(square: Str, record: Str? = none) -> BrowserTab {
+  tab = open_with_record(record)
+  tab.click("Practice")
+  tab.click(square)
+  tab
+}
+
+// This ends in the middle of the last tick.
+fn time_of(ticks: Int) -> Duration { Duration.from_ms(ticks * 1000 / 60 - 8) }
+
+// Begins a try, and from its first lamp, leaves the button and holds it by turns.
+fn begin_try(tab: BrowserTab, spans: [Int]) {
+  tab.press("space")
+  for i, ticks in spans {
+    if i % 2 == 1 {
+      hold_space(tab, time_of(ticks))
+    } else {
+      wait(time_of(ticks + (if i == 0 { 80 } else { 0 })))
+    }
+  }
+}
+
+fn play_try(tab: BrowserTab, spans: [Int]) {
+  begin_try(tab, spans)
+  wait(3500ms)
+}
+
+const clean_for_cook = [60, 12, 12, 42]
+
+test "a try's verdict stays until a fresh press, which begins the next and doesn't bend him" {
+  set_time_limit(120s)
+  tab = practice("the mayor, round 1")
+  expect caption_of(tab) == "Practice: Press to try the mayor in round 1."
+  play_try(tab, [60, 17, 12, 138])
+  wait(5s)
+  expect caption_of(tab).starts_with("Practice: He lost 60 drops.")
+  expect account_in(tab)
+    == "Drops lost: Tossed low 60. Dip a little longer, so that the toss reaches the arrows."
+  play_try(tab, [60, 18, 12, 138])
+  expect caption_of(tab).starts_with("Practice: A clean try!") and account_in(tab) == ""
+  hold_space(tab, 1s)
+  expect scene_of(tab) == at_rest and caption_of(tab).starts_with("Practice: The mayor!")
+}
+
+test "a press isn't fresh while the one that poured the try dry is still down" {
+  tab = practice("the cook, round 1")
+  tab.press("space")
+  tab.key_down("space")
+  wait(each(4100ms, 6s))
+  tab.key_repeat("space")
+  tab.press("down")
+  tab.key_up("space")
+  expect scene_of(tab) == dry
+  tab.tap(css("canvas"))
+  expect scene_of(tab) == at_rest and tab.is_enabled("Pause")
+}
+
+test "the keyboard alone can pick, pick again and go back to the title" {
+  tab = open_with_record(none)
+  tab.press("tab")
+  expect tab.is_focused("Practice")
+  for key in ["enter", "down", "down", "down", "down", "right", "right", each("enter", "space")] {
+    tab.press(key)
+  }
+
+  expect caption_of(tab) == "Practice: Press to try the fox in round 3."
+  tab.press("space")
+  expect caption_of(tab) == "Practice: The fox counts quickly. Dip, let go, bow, catch."
+  tab.press_in("Pick", "enter")
+  expect tab.is_focused("the fox, round 3")
+  for key in ["tab", "enter", "space"] { tab.press(key) }
+  expect caption_of(tab).starts_with("A child needs only a nod.") and not tab.is_visible("Practice")
+}
+
+test "the tally offers practice, even in its first moment" {
+  tab = begin_with_record(none)
+  hold_space(tab, each(4s, 6s))
+  tab.tap("Practice")
+  wait(2s)
+  tab.tap("the mayor, round 7")
+  expect caption_of(tab) == "Practice: Press to try the mayor in round 7."
+    and scene_of(tab) == at_rest
+}
+
+test "practice leaves the record alone, and nothing of it is carried into a night" {
+  set_time_limit(120s)
+  tab = practice("the mayor, round 1", record: "10")
+  begin_try(tab, [60, 18, 12, 138])
+  look_away(tab)
+  expect tab.is_visible("Resume") and record_of(tab) == "10"
+  tab.press("p")
+  hold_space(tab, 5s)
+  expect scene_of(tab) == dry and record_of(tab) == "10"
+
+  tab.click("Title")
+  tab.press("space")
+  expect caption_of(tab).starts_with("A child needs only a nod.") and scene_of(tab) == at_rest
+  expect finish(tab) == "0 applause. Your best is 10." and record_of(tab) == "10"
+  expect account_in(tab) == "Drops lost: Held too long 60. {let_go_sooner}"
+}
+
+test "the whole stamp card and every button fit a phone that's held either way" {
+  (across, down) = each((320, 568), (390, 800), (568, 320), (800, 360))
+  tab = open_with_record(none)
+  tab.resize(across, down)
+  tab.click("Practice")
+  footer = tab.bounding_box(css("footer"))
+  squares = tab.bounding_boxes(css(".stamp-card button"))
+  expect squares.size == 56 and squares.all(box => box.y + box.height <= footer.y - 8.0)
+  for box in tab.bounding_boxes(css("button")) {
+    expect box.width >= 24.0 and box.x >= 0.0 and box.x + box.width <= F64(across)
+    expect box.height >= 24.0 and box.y >= 0.0 and box.y + box.height <= F64(down)
+  }
 }

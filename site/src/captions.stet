@@ -1,5 +1,6 @@
 // The line under the picture. In the first round it teaches the game, a guest at a time.
 import ./rules/guests { Guest, round_of }
+import ./rules/practice { Lesson }
 import ./rules/spills { Spills }
 import ./rules/visit { Visit }
 
@@ -16,6 +17,13 @@ pub fn caption_for(visit: Visit) -> Text {
     2..=3 => "Bows get longer as the night goes on. Toss before {guest.title} bows."
     else => "It's late, and {guest.title} will hardly wait. Be down as the bow comes."
   }
+}
+
+// In practice, every round teaches as the first does, but nothing is said of applause.
+pub fn caption_for_try(lesson: Lesson, visit: Visit) -> Text {
+  if visit.stage is :slighted | :apology or visit.is_second_bow() { return caption_for(visit) }
+  if lesson.guest == :fox { return "The fox counts quickly. Dip, let go, bow, catch." }
+  lesson_from(lesson.guest)
 }
 
 table lesson_from(guest: Guest) -> Str {

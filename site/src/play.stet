@@ -5,12 +5,24 @@ import ./rules/answer { model_holds }
 import ./rules/events { Event }
 import ./rules/game { Game }
 import ./rules/night { Night }
+import ./rules/practice { Lesson }
 import ./rules/timeline { Micros, Timeline, ticks_in, to_micros }
 import ./saved
 import ./sound
 
-// The button does nothing while a night is `ending`, so that a late press can't skip the tally.
-pub type Phase = title | playing | paused | ending | over
+pub type Phase =
+  | title
+  | playing
+  | paused
+  // The button does nothing while a night is ending, so that a late press can't skip the tally.
+  | ending
+  | over
+  // The rest belong to practice.
+  | picking
+  | ready
+  // A try's verdict is showing, but a press that's heard late could still take it back.
+  | judging
+  | judged
 
 // Keys and fingers all work the same button, which is down while any of them is.
 pub type Control = keyboard(Text) | pointer(Int)
@@ -18,6 +30,8 @@ pub type Control = keyboard(Text) | pointer(Int)
 pub var phase = Phase.title
 pub var timeline = demonstration(0)
 pub var is_new_best = false
+pub var lesson = Lesson { guest: :child, round: 1 }
+pub live is_practice = @timeline.game.night.is_try()
 
 // The ticks since the page opened, by which the scenery moves.
 pub var clock = 0
@@ -28,14 +42,14 @@ var held = Set<Control>()
 var saved_applause: Int? = none
 
 // The game has the button just while a control is down, and the page ends the night when it does.
-tested claim if @phase == :playing { @timeline.is_held == not @held.is_empty() }
-tested claim (@phase is :ending | :over) == @timeline.game.night.is_over()
+tested claim if @phase is :playing | :judging { @timeline.is_held == not @held.is_empty() }
+tested claim (@phase is :ending | :over | :judging | :judged) == @timeline.game.night.is_over()
 
 pub fn advance_to(time: Micros) {
   if @phase == :paused { return }
   @clock = ticks_in(time)
   if @phase == :title { demonstrate(time) }
-  if @phase == :playing { follow(@timeline.advance_to(time)) }
+  if @phase is :playing | :judging { follow(@timeline.advance_to(time)) }
 }
 
 // It skips the child, so that the first thing anyone sees is a toss, a bow and a catch.
@@ -57,34 +71,62 @@ pub fn press(control: Control, time: Micros) {
       @held.add(control)
       follow(@timeline.set_button(true, time))
     }
+    :ready | :judging | :judged => press_between_tries(control, time)
     :paused => {
       // If the pause broke off a press, this one carries it on.
       if @timeline.is_held { @held.add(control) }
       resume(time)
     }
-    :ending => {}
+    :ending | :picking => {}
   }
+}
+
+fn press_between_tries(control: Control, time: Micros) {
+  is_fresh = @held.is_empty()
+  @held.add(control)
+
+  // If this press came before the try's end, the try goes on.
+  if @phase == :judging { follow(@timeline.set_button(true, time)) }
+  if is_fresh and @phase is :ready | :judged { begin(@lesson.new_try(), :playing, time) }
 }
 
 pub fn release(control: Control, time: Micros) {
   sound.wake()
   @held.swap_remove(control)
-  if @phase == :playing and @held.is_empty() { follow(@timeline.set_button(false, time)) }
+  if @phase is :playing | :judging and @held.is_empty() {
+    follow(@timeline.set_button(false, time))
+  }
 }
 
 pub fn toggle_pause(time: Micros) {
   if @phase == :paused { resume(time) } else { pause(time) }
 }
 
+pub fn go_to_picker(time: Micros) {
+  end_night.stop()
+  begin(@lesson.new_try(), :picking, time)
+}
+
+pub fn pick(lesson: Lesson, time: Micros) {
+  @lesson = lesson
+  begin(lesson.new_try(), :ready, time)
+}
+
+pub fn go_to_title(time: Micros) { begin(demonstration(time).game, :title, time) }
+
 fn begin_night(time: Micros) {
-  @timeline = Timeline(Game {}, time)
-  @held = Set()
+  begin(Game {}, :playing, time)
   @saved_applause = none
-  @phase = :playing
+}
+
+fn begin(game: Game, phase: Phase, time: Micros) {
+  @timeline = Timeline(game, time)
+  @held = Set()
+  @phase = phase
 }
 
 fn pause(time: Micros) {
-  if @phase != :playing { return }
+  if @phase is not :playing | :judging { return }
   @phase = :paused
   follow(@timeline.stop_at(time))
 }
@@ -125,7 +167,7 @@ fn leave(time: Micros) {
   @held = Set()
 
   // The page may never run again. Frames don't save, since a late press can undo what they earn.
-  if @phase == :paused { _ = save_applause() }
+  if @phase == :paused and not @is_practice { _ = save_applause() }
 }
 
 // Returns whether this night beats every other.
@@ -137,9 +179,20 @@ fn save_applause() -> Bool {
 }
 
 fn follow(events: [Event]) {
-  if events.has(:dried_up) { end_night() }
+  if @is_practice { judge_try() } else if events.has(:dried_up) { end_night() }
   if saved.is_muted { return }
   for note in events.flat_map(notes_for) { sound.play(note) }
+}
+
+// A pause has settled the ticks, so an end that it leaves standing is sure too.
+fn judge_try() {
+  if not @timeline.game.night.is_over() {
+    if @phase == :judging { @phase = :playing }
+  } else if @phase == :paused or @timeline.has_surely_ended() {
+    @phase = :judged
+  } else {
+    @phase = :judging
+  }
 }
 
 action end_night() {

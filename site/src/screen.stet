@@ -5,7 +5,7 @@ import ./rules/night { Night }
 import ./rules/timeline { to_micros }
 import ./saved
 import ./art/backdrop { backdrop }
-import ./art/cards { draw_ending, draw_pause, draw_prompt, draw_title }
+import ./art/cards { draw_ending, draw_lesson, draw_pause, draw_prompt, draw_title, draw_verdict }
 import ./art/picture { Picture, height }
 import ./art/scene { draw_scene }
 
@@ -74,9 +74,11 @@ fn animate(canvas: HTMLCanvasElement) {
 fn draw_card(edit frame: Picture) {
   match play.phase {
     :title => draw_title(edit frame, play.clock)
-    :playing => {}
+    :playing | :picking => {}
     :paused => draw_pause(edit frame, play.timeline.is_held)
     :ending | :over => draw_ending(edit frame, play.timeline.game, saved.best_applause)
+    :ready => draw_lesson(edit frame, play.lesson)
+    :judging | :judged => draw_verdict(edit frame, play.timeline.game)
   }
 
   if play.phase == :over { draw_prompt(edit frame, "PRESS SPACE OR TAP TO PLAY AGAIN") }

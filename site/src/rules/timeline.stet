@@ -144,6 +144,16 @@ pub fn Timeline.set_button(edit self, is_held: Bool, time: Micros) -> List<Event
   events + @advance_to(time)
 }
 
+// No press is expected to be heard this many ticks late. A stall isn't played, so it adds none.
+const latest_hearing = ticks_per_second
+
+// The night is over, and no late press is still to come and take that back. Changes are heard in
+// order, so one that came after the end settles it at once.
+pub fn Timeline.has_surely_ended(self) -> Bool {
+  ticks_since_end = @ticks_since_change - (@game.night.now - @game_at_change.night.now)
+  @game.night.is_over() and (@game_at_change.night.is_over() or ticks_since_end >= latest_hearing)
+}
+
 // Plays or takes back ticks, until just those that were due at this time stand.
 fn Timeline.settle_at(edit self, time: Micros) -> List<Event> {
   @forget_skips_after(time)
