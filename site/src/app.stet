@@ -25,6 +25,8 @@ var listener = shortcuts.Listener()
 live caption = match play.phase {
   :title =>
     "Hold to bend, and let go to spring up. Toss the water, bow beneath it, and rise for the catch."
+  :playing | :paused if play.is_showing =>
+    "Practice: Watch when he holds the button, and when he lets go."
   :playing | :paused if play.is_practice =>
     "Practice: {caption_for_try(play.lesson, play.timeline.game.night.visit)}"
   :playing | :paused => caption_for(play.timeline.game.night.visit)
@@ -70,7 +72,7 @@ view Page() {
       <p role="status">{@caption}</p>
       <div class="sr-only account" aria-live="polite">{@account}</div>
       <PracticeButtons/>
-      <PauseButton/>
+      if play.phase is :ready | :judging | :judged { <ShowMeButton/> } else { <PauseButton/> }
       <MuteButton/>
     </footer>
   </main>
@@ -117,7 +119,9 @@ view Stage() {
   >
     <Screen/>
     if pad_label(play.phase) is some(label) {
-      <div class="pad" class.held={play.phase == :playing and play.timeline.is_held}>{label}</div>
+      <div class="pad" class.held={play.phase == :playing and play.timeline.is_held}>
+        {if play.is_showing { "Watch him" } else { label }}
+      </div>
     }
   </div>
 }
@@ -152,6 +156,13 @@ view PracticeButtons() {
       "Practice"
     </button>
   }
+}
+
+view ShowMeButton() {
+  <button on.click={play.show_me(to_micros(event.time_stamp))}>
+    <Icon name={icons.eye}/>
+    "Show me"
+  </button>
 }
 
 view PauseButton() {

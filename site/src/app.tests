@@ -774,3 +774,26 @@ test "the whole stamp card and every button fit a phone that's held either way" 
     expect box.height >= 24.0 and box.y >= 0.0 and box.y + box.height <= F64(down)
   }
 }
+
+test "Show me plays a clean try, whatever is pressed, and can be paused" {
+  set_time_limit(120s)
+  tab = practice("the mayor, round 7")
+  tab.resize(400, 500)
+  tab.click("Show me")
+  hold_space(tab, 1500ms)
+  expect scene_of(tab) == at_rest and color_at(tab, 25, 90) == :indigo
+  expect caption_of(tab).starts_with("Practice: Watch") and not tab.is_visible("Show me")
+
+  // He bows from 2.7 seconds until 5.3.
+  wait(2s)
+  tab.press("space")
+  look_away(tab)
+  wait(3s)
+  expect tab.is_visible("Resume")
+  if each(true, false) { tab.press("space") } else { tab.click("Resume") }
+  wait(1s)
+  expect scene_of(tab) == bowing_beneath and color_at(tab, 25, 90) == :gold
+  always(() => scene_of(tab).ends_with(" 0 on the ground."), () => wait(3s))
+  expect caption_of(tab) == "Practice: Press to try the mayor in round 7."
+    and tab.is_visible("Show me")
+}

@@ -33,6 +33,9 @@ pub var is_new_best = false
 pub var lesson = Lesson { guest: :child, round: 1 }
 pub live is_practice = @timeline.game.night.is_try()
 
+// He's playing this try by himself, for Show me.
+pub var is_showing = false
+
 // The ticks since the page opened, by which the scenery moves.
 pub var clock = 0
 
@@ -42,14 +45,26 @@ var held = Set<Control>()
 var saved_applause: Int? = none
 
 // The game has the button just while a control is down, and the page ends the night when it does.
-tested claim if @phase is :playing | :judging { @timeline.is_held == not @held.is_empty() }
+tested claim if @phase is :playing | :judging and not @is_showing {
+  @timeline.is_held == not @held.is_empty()
+}
+
 tested claim (@phase is :ending | :over | :judging | :judged) == @timeline.game.night.is_over()
 
 pub fn advance_to(time: Micros) {
   if @phase == :paused { return }
   @clock = ticks_in(time)
   if @phase == :title { demonstrate(time) }
-  if @phase is :playing | :judging { follow(@timeline.advance_to(time)) }
+  if @is_showing {
+    show_to(time)
+  } else if @phase is :playing | :judging {
+    follow(@timeline.advance_to(time))
+  }
+}
+
+fn show_to(time: Micros) {
+  sound_out(@timeline.show_to(time))
+  if @timeline.game.night.is_over() { begin(@lesson.new_try(), :ready, time) }
 }
 
 // It skips the child, so that the first thing anyone sees is a toss, a bow and a catch.
@@ -67,6 +82,7 @@ pub fn press(control: Control, time: Micros) {
   sound.wake()
   match @phase {
     :title | :over => begin_night(time)
+    :playing if @is_showing => {}
     :playing => {
       @held.add(control)
       follow(@timeline.set_button(true, time))
@@ -93,6 +109,7 @@ fn press_between_tries(control: Control, time: Micros) {
 pub fn release(control: Control, time: Micros) {
   sound.wake()
   @held.swap_remove(control)
+  if @is_showing { return }
   if @phase is :playing | :judging and @held.is_empty() {
     follow(@timeline.set_button(false, time))
   }
@@ -112,6 +129,14 @@ pub fn pick(lesson: Lesson, time: Micros) {
   begin(lesson.new_try(), :ready, time)
 }
 
+pub fn show_me(time: Micros) {
+  pause(time)
+  if @phase is not :ready | :judged { return }
+  sound.wake()
+  begin(@lesson.new_try(), :playing, time)
+  @is_showing = true
+}
+
 pub fn go_to_title(time: Micros) { begin(demonstration(time).game, :title, time) }
 
 fn begin_night(time: Micros) {
@@ -122,19 +147,20 @@ fn begin_night(time: Micros) {
 fn begin(game: Game, phase: Phase, time: Micros) {
   @timeline = Timeline(game, time)
   @held = Set()
+  @is_showing = false
   @phase = phase
 }
 
 fn pause(time: Micros) {
   if @phase is not :playing | :judging { return }
   @phase = :paused
-  follow(@timeline.stop_at(time))
+  if @is_showing { show_to(time) } else { follow(@timeline.stop_at(time)) }
 }
 
 fn resume(time: Micros) {
   @phase = :playing
   @timeline.skip_to(time)
-  if @held.is_empty() { follow(@timeline.set_button(false, time)) }
+  if @held.is_empty() and not @is_showing { follow(@timeline.set_button(false, time)) }
 }
 
 // A test's browser can't lose the focus without hiding its tab. This lets a test do just that.
@@ -180,6 +206,10 @@ fn save_applause() -> Bool {
 
 fn follow(events: [Event]) {
   if @is_practice { judge_try() } else if events.has(:dried_up) { end_night() }
+  sound_out(events)
+}
+
+fn sound_out(events: [Event]) {
   if saved.is_muted { return }
   for note in events.flat_map(notes_for) { sound.play(note) }
 }

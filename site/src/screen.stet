@@ -8,6 +8,7 @@ import ./art/backdrop { backdrop }
 import ./art/cards { draw_ending, draw_lesson, draw_pause, draw_prompt, draw_title, draw_verdict }
 import ./art/picture { Picture, height }
 import ./art/scene { draw_scene }
+import ./art/signs { draw_show_me }
 
 const narrowest = 216
 const widest = 640
@@ -72,10 +73,11 @@ fn animate(canvas: HTMLCanvasElement) {
 }
 
 fn draw_card(edit frame: Picture) {
+  if play.is_showing { draw_show_me(edit frame, play.timeline.is_held) }
   match play.phase {
     :title => draw_title(edit frame, play.clock)
     :playing | :picking => {}
-    :paused => draw_pause(edit frame, play.timeline.is_held)
+    :paused => draw_pause(edit frame, play.timeline.is_held and not play.is_showing)
     :ending | :over => draw_ending(edit frame, play.timeline.game, saved.best_applause)
     :ready => draw_lesson(edit frame, play.lesson)
     :judging | :judged => draw_verdict(edit frame, play.timeline.game)

@@ -31,6 +31,12 @@ pub fn model_holds(visit: Visit) -> Bool {
   0 <= since_dip < answer.dip or since_dip >= answer.dip + time_to_press_again
 }
 
+// The same for Show me, but the child gets one plain nod, which goes on long enough to be seen.
+pub fn shown_holds(visit: Visit) -> Bool {
+  if visit.guest() != :child { return model_holds(visit) }
+  visit.stage == :bowing or (visit.stage == :pleased and visit.stage_age < 9)
+}
+
 // Nobody has to touch the button in the first half second of a signal.
 pub proof fn there_is_time_to_notice(guest: Guest, round: Size) {
   claim answer_to(bow_of(guest, round)).wait >= time_to_notice

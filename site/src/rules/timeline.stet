@@ -2,6 +2,7 @@
 //
 // Ticks are counted from the moment that the button last changed, and not from a frame. So a press
 // of a given length lasts the same number of ticks on any screen, wherever it falls between frames.
+import ./answer { shown_holds }
 import ./events { Event }
 import ./game { Game }
 import ./night { Night }
@@ -59,9 +60,32 @@ pub fn Timeline.advance_to(edit self, time: Micros) -> List<Event> {
   claim result.has(:dried_up)
     == (@game.night.water.is_dry() and not (old @game.night).water.is_dry())
 
+  @hear_of(time)
+  @play_up_to(@ticks_due(time))
+}
+
+// Advances while he works the button himself. He does that on just the right ticks, wherever the
+// frames fall.
+pub fn Timeline.show_to(edit self, time: Micros) -> List<Event> {
+  @hear_of(time)
+  var events = List<Event>()
+  for _ in @ticks_since_change..@ticks_due(time) {
+    if shown_holds(@game.night.visit) != @is_held {
+      @is_held = not @is_held
+      @game_at_change = @game
+      @changed_at += @ticks_since_change * micros_per_second / ticks_per_second
+      @ticks_since_change = 0
+    }
+
+    events.append(@play_up_to(@ticks_since_change + 1))
+  }
+
+  events
+}
+
+fn Timeline.hear_of(edit self, time: Micros) {
   if time - @latest_time > longest_gap { @skip_to(time) }
   @latest_time = max(@latest_time, time)
-  @play_up_to(@ticks_due(time))
 }
 
 fn Timeline.play_up_to(edit self, ticks: Int) -> List<Event> {

@@ -1,5 +1,7 @@
 import ./answer { model_holds }
+import ./guests { Guest }
 import ./playing { model_game }
+import ./practice { Lesson, is_clean_try }
 
 type FrameGap = Int where 4 <= it <= 100
 type PressLength = Int where 0 <= it <= 399
@@ -103,4 +105,14 @@ fn game_after_change(take timeline: Timeline, is_held: Bool) -> Game {
   _ = timeline.set_button(is_held, ms(10))
   _ = timeline.advance_to(ms(650))
   timeline.game
+}
+
+test "Show me is clean for all 56, at its true speed, on a fast screen or a slow one that stalls" {
+  (guest, round, gap) = (Guest.all[each(0..8)], each(1..=7), each(7, 700))
+  var timeline = Timeline(Lesson { guest, round }.new_try(), 0)
+  for frame in 0..=2800 by gap { _ = timeline.show_to(ms(frame)) }
+  for frame in 9000..=9700 by gap { _ = timeline.show_to(ms(frame)) }
+  expect timeline.game.night.now == 1 + 3500 * 60 / 1000
+  for frame in 9700..25_000 by gap { _ = timeline.show_to(ms(frame)) }
+  expect is_clean_try(timeline.game.night)
 }
