@@ -91,6 +91,9 @@ canvas { display: block; width: 100%; height: 100%; object-fit: contain; image-r
   all: unset;
   position: absolute;
   inset: 0;
+  display: grid;
+  place-content: center;
+  container-type: size;
   cursor: pointer;
   outline: 1px solid var(--indigo);
   outline-offset: -3px;
@@ -99,6 +102,9 @@ canvas { display: block; width: 100%; height: 100%; object-fit: contain; image-r
 
 .stamp-card button:is(:hover, :focus) { background: var(--gold); }
 .stamp-card button:focus { outline: 3px solid var(--ink); }
+
+.stamp { display: grid; place-content: center; width: 80cqmin; height: 80cqmin; color: var(--cream); background: var(--red); }
+.stamp svg { width: 64cqmin; height: 64cqmin; shape-rendering: crispEdges; }
 
 @media (max-height: 30rem) {
   .picker h2 { display: none; }

@@ -31,7 +31,7 @@ live caption = match play.phase {
     "Practice: {caption_for_try(play.lesson, play.timeline.game.night.visit)}"
   :playing | :paused => caption_for(play.timeline.game.night.visit)
   :ending | :over => summary()
-  :picking => "Practice: Pick a guest and a round."
+  :picking => "Pick a guest and a round to practice. Three clean tries in a row earn a stamp. You have {saved.stamps.size} of 56."
   :ready => "Practice: Press to try {play.lesson.guest.title} in round {play.lesson.round}."
   :judging | :judged => "Practice: {verdict_on_try()}"
 }
@@ -56,11 +56,12 @@ fn summary() -> Text {
 
 fn verdict_on_try() -> Text {
   night = play.timeline.game.night
-  if is_clean_try(night) {
-    "A clean try!"
-  } else {
-    "He lost {night.water.on_ground.with_noun("drop", "drops")}."
+  if not is_clean_try(night) {
+    return "He lost {night.water.on_ground.with_noun("drop", "drops")}, so he has none in a row."
   }
+
+  stamp = if play.practice.has_earned_stamp() { " The stamp is yours!" } else { "" }
+  "A clean try! That's {play.in_a_row} in a row.{stamp}"
 }
 
 view Page() {

@@ -197,6 +197,7 @@ test "the space bar can answer every guest without a spill, up to the end of the
   // A round is worth 330, or 790 with the first round's multipliers, and brings one goldfish.
   applause = 790 + (4 * (20 + 30 + 30) + 5 * 250) + 5 * (5 * 330) + 7 * 100 + 5 * 10
   expect caption_of(tab).starts_with("He returned 64 bows, for {applause} applause.")
+  expect not has_saved_a_stamp(tab)
 }
 
 test "muting is remembered, and Space still bends him after a click on Mute" {
@@ -796,4 +797,138 @@ test "Show me plays a clean try, whatever is pressed, and can be paused" {
   always(() => scene_of(tab).ends_with(" 0 on the ground."), () => wait(3s))
   expect caption_of(tab) == "Practice: Press to try the mayor in round 7."
     and tab.is_visible("Show me")
+}
+
+fn stamps_in(tab: BrowserTab) -> List<Text> {
+  if tab.is_visible(role(:button, "Practice")) { tab.click("Practice") } else { tab.click("Pick") }
+  squares = tab.screen().split('[').list().map(part => part.cut(']').0)
+  stamped = squares.filter_map(name => name.strip_suffix(", stamped")).map(name => "{name}")
+  expect tab.count(css(".stamp")) == stamped.size
+  expect caption_of(tab).ends_with("You have {stamped.size} of 56.")
+  stamped
+}
+
+fn has_saved_a_stamp(tab: BrowserTab) -> Bool { tab.stored(:unsent, "stamps") is not none }
+
+fn says_clean(tab: BrowserTab, in_a_row: Int) -> Bool {
+  caption_of(tab) == "Practice: A clean try! That's {in_a_row} in a row."
+}
+
+test "it takes three clean tries in a row to earn a stamp, and Show me changes nothing" {
+  set_time_limit(120s)
+  tab = practice("the cook, round 1")
+  for in_a_row in [1, 2, 0, 1, 2] {
+    play_try(tab, [60, if in_a_row == 0 { 30 } else { 12 }, 12, 42])
+    if in_a_row == 0 {
+      expect caption_of(tab) == "Practice: He lost 2 drops, so he has none in a row."
+    } else {
+      expect says_clean(tab, in_a_row)
+    }
+  }
+
+  tab.click("Show me")
+  wait(7s)
+  expect tab.is_visible("Show me") and not has_saved_a_stamp(tab)
+  play_try(tab, clean_for_cook)
+  expect caption_of(tab) == "Practice: A clean try! That's 3 in a row. The stamp is yours!"
+  expect has_saved_a_stamp(tab) and record_of(tab) is none
+  tab.reload()
+  expect stamps_in(tab) == ["the cook, round 1"]
+}
+
+test "two tabs each earn a stamp, and both keep both" {
+  set_time_limit(120s)
+  (first, second) = (practice("the child, round 1"), practice("the fox, round 3"))
+  for _ in 0..3 { play_try(first, [85, 6]) }
+  for _ in 0..3 { play_try(second, [45, 12, 12, 44]) }
+  for tab in [first, second] {
+    expect stamps_in(tab) == ["the child, round 1", "the fox, round 3"]
+    tab.reload()
+    expect stamps_in(tab) == ["the child, round 1", "the fox, round 3"]
+  }
+}
+
+test "picking again or leaving practice starts the count again" {
+  set_time_limit(120s)
+  tab = practice("the cook, round 1")
+  for way_out in ["Pick", "Title", "Pick"] {
+    play_try(tab, clean_for_cook)
+    expect says_clean(tab, 1)
+    if way_out == "Title" { begin_try(tab, [60, 12]) }
+    tab.click(way_out)
+    if way_out == "Title" { tab.click("Practice") }
+    tab.click("the cook, round 1")
+  }
+}
+
+// Plays frames for this long, from the time `now`.
+fn show_frames(show: fn(F64), edit now: Int, milliseconds: Int) {
+  for _ in 0..milliseconds by 500 {
+    now += 500
+    show(F64(now))
+    wait(500ms)
+  }
+}
+
+// The third try ends 1.7 seconds after its nod, and this returns after 1.5. But the page has been
+// given a frame from beyond that end, so whatever it hears next is late.
+fn nod_three_times(show: fn(F64), edit now: Int) -> BrowserTab {
+  tab = practice("the child, round 1")
+  for rest_time in [2000, 2000, 1500] {
+    tab.press("space")
+    show_frames(show, edit now, 3000)
+    hold_space(tab, 100ms)
+    now += 100
+    show_frames(show, edit now, rest_time)
+  }
+
+  show(F64(now + 500))
+  wait(20ms)
+  now += 20
+  expect says_clean(tab, 3) and not has_saved_a_stamp(tab)
+  tab
+}
+
+test "a clean try that's taken back counts for nothing" with Frames = ChosenFrames {} {
+  set_time_limit(120s)
+  var now = 0
+  tab = nod_three_times(time => Frames.show(time), edit now)
+  tab.key_down("space")
+  expect scene_of(tab).starts_with("The kappa is dipping.") and tab.is_enabled("Pause")
+
+  // The try goes on, and counts once, for whatever it turns out to be.
+  match each("abandoned", "spoiled", "clean") {
+    "abandoned" => tab.reload()
+    "spoiled" => {
+      show_frames(time => Frames.show(time), edit now, 1000)
+      tab.key_up("space")
+      show_frames(time => Frames.show(time), edit now, 2000)
+      expect caption_of(tab).ends_with("so he has none in a row.")
+    }
+    else => {
+      tab.key_up("space")
+      show_frames(time => Frames.show(time), edit now, 3000)
+      expect caption_of(tab) == "Practice: A clean try! That's 3 in a row. The stamp is yours!"
+      return
+    }
+  }
+
+  expect stamps_in(tab).is_empty()
+}
+
+test "a stamp is kept however soon he moves on, and so is an unheard tab's"
+    with Frames = ChosenFrames {} {
+  set_time_limit(120s)
+  var now = 0
+  tab = nod_three_times(time => Frames.show(time), edit now)
+  tab.store(:unsent, "stamps", `[{"guest":"monk","round":5}]`, is_heard: false)
+  wait(480ms)
+  match each("reload", "space", "Title", "Pick", "Show me") {
+    "reload" => {}
+    "space" => tab.press("space")
+    button => tab.click(button)
+  }
+
+  tab.reload()
+  expect stamps_in(tab) == ["the child, round 1", "the monk, round 5"]
 }

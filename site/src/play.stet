@@ -5,7 +5,7 @@ import ./rules/answer { model_holds }
 import ./rules/events { Event }
 import ./rules/game { Game }
 import ./rules/night { Night }
-import ./rules/practice { Lesson }
+import ./rules/practice { Lesson, Practice }
 import ./rules/timeline { Micros, Timeline, ticks_in, to_micros }
 import ./saved
 import ./sound
@@ -30,8 +30,18 @@ pub type Control = keyboard(Text) | pointer(Int)
 pub var phase = Phase.title
 pub var timeline = demonstration(0)
 pub var is_new_best = false
-pub var lesson = Lesson { guest: :child, round: 1 }
+
+pub var practice = Practice(Lesson { guest: :child, round: 1 })
+pub live lesson = @practice.lesson
 pub live is_practice = @timeline.game.night.is_try()
+
+// The count goes with the verdict that's showing, and is taken back with it. A stamp can't be taken
+// back, so it waits until the try is judged.
+pub live in_a_row = if @phase == :judging {
+  @practice.after_try(@timeline.game.night).in_a_row
+} else {
+  @practice.in_a_row
+}
 
 // He's playing this try by himself, for Show me.
 pub var is_showing = false
@@ -119,13 +129,16 @@ pub fn toggle_pause(time: Micros) {
   if @phase == :paused { resume(time) } else { pause(time) }
 }
 
+// Each way out of a try begins with a pause, which counts the try if it has ended.
 pub fn go_to_picker(time: Micros) {
+  pause(time)
   end_night.stop()
+  @practice = Practice(@lesson)
   begin(@lesson.new_try(), :picking, time)
 }
 
 pub fn pick(lesson: Lesson, time: Micros) {
-  @lesson = lesson
+  @practice = Practice(lesson)
   begin(lesson.new_try(), :ready, time)
 }
 
@@ -137,7 +150,10 @@ pub fn show_me(time: Micros) {
   @is_showing = true
 }
 
-pub fn go_to_title(time: Micros) { begin(demonstration(time).game, :title, time) }
+pub fn go_to_title(time: Micros) {
+  pause(time)
+  begin(demonstration(time).game, :title, time)
+}
 
 fn begin_night(time: Micros) {
   begin(Game {}, :playing, time)
@@ -220,6 +236,8 @@ fn judge_try() {
     if @phase == :judging { @phase = :playing }
   } else if @phase == :paused or @timeline.has_surely_ended() {
     @phase = :judged
+    @practice = @practice.after_try(@timeline.game.night)
+    if @practice.has_earned_stamp() { saved.add_stamp(@lesson) }
   } else {
     @phase = :judging
   }

@@ -1,5 +1,6 @@
 // What the browser remembers from one visit to the next.
 import storage
+import ./rules/practice { Lesson }
 import ./rules/record { Record }
 
 live best = storage.slot("best-applause", 0)
@@ -8,6 +9,10 @@ live muted = storage.slot("muted", false)
 // The latest record that two nights shared.
 live tied = storage.slot("tied-applause", 0)
 
+// This area outlasts a crash of the browser.
+live stamp_card = storage.slot("stamps", List<Lesson>(), area: :unsent)
+
+pub live stamps = @stamp_card.value
 pub live best_applause = @best.value
 pub live is_muted = @muted.value
 
@@ -25,6 +30,11 @@ pub fn record_applause(applause: Int, earlier: Int?) -> Bool {
 
   if record.is_tied and record.applause != tied_at { @tied.set(record.applause) }
   is_best
+}
+
+// This adds to the newest card, so it keeps the stamps of a tab that it hasn't heard from.
+pub fn add_stamp(lesson: Lesson) {
+  @stamp_card.change(it => if not it.has(lesson) { it.push(lesson) })
 }
 
 pub fn toggle_sound() { @muted.set(not @is_muted) }

@@ -8,7 +8,7 @@ import ./art/backdrop { backdrop }
 import ./art/cards { draw_ending, draw_lesson, draw_pause, draw_prompt, draw_title, draw_verdict }
 import ./art/picture { Picture, height }
 import ./art/scene { draw_scene }
-import ./art/signs { draw_show_me }
+import ./art/signs { draw_practice_sign, draw_show_me }
 
 const narrowest = 216
 const widest = 640
@@ -73,6 +73,10 @@ fn animate(canvas: HTMLCanvasElement) {
 }
 
 fn draw_card(edit frame: Picture) {
+  if play.is_practice and play.phase != :picking {
+    draw_practice_sign(edit frame, play.in_a_row, saved.stamps.has(play.lesson))
+  }
+
   if play.is_showing { draw_show_me(edit frame, play.timeline.is_held) }
   match play.phase {
     :title => draw_title(edit frame, play.clock)
@@ -80,7 +84,8 @@ fn draw_card(edit frame: Picture) {
     :paused => draw_pause(edit frame, play.timeline.is_held and not play.is_showing)
     :ending | :over => draw_ending(edit frame, play.timeline.game, saved.best_applause)
     :ready => draw_lesson(edit frame, play.lesson)
-    :judging | :judged => draw_verdict(edit frame, play.timeline.game)
+    :judging | :judged =>
+      draw_verdict(edit frame, play.timeline.game, play.practice.has_earned_stamp())
   }
 
   if play.phase == :over { draw_prompt(edit frame, "PRESS SPACE OR TAP TO PLAY AGAIN") }

@@ -1,9 +1,11 @@
 // The festival stamp card, on which the player picks a guest and a round.
+import icons { Icon }
 import extra/data_table/cells { Cell }
 import ./play
 import ./rules/guests { Guest }
 import ./rules/practice { Lesson, last_round }
 import ./rules/timeline { to_micros }
+import ./saved
 
 const last_cell = Cell { line: Guest.all.size - 1, column: last_round - 1 }
 
@@ -44,13 +46,17 @@ pub view StampCard() {
 }
 
 view Square(lesson: Lesson, is_current: Bool, on.reach) {
+  live is_stamped = saved.stamps.has(lesson)
+
   <div role="gridcell">
     <button
-      aria-label="{lesson.guest.title}, round {lesson.round}"
+      aria-label="{lesson.guest.title}, round {lesson.round}{if @is_stamped { ", stamped" } else { "" }}"
       tabindex={if is_current { 0 } else { -1 }}
       autofocus={is_current}
       on.focus={on.reach()}
       on.click={play.pick(lesson, to_micros(event.time_stamp))}
-    ></button>
+    >
+      if @is_stamped { <span class="stamp"><Icon name={icons.flower}/></span> }
+    </button>
   </div>
 }

@@ -61,9 +61,10 @@ pub fn draw_lesson(edit picture: Picture, lesson: Lesson) {
   draw_prompt(edit picture, "PRESS SPACE OR TAP TO TRY")
 }
 
-pub fn draw_verdict(edit picture: Picture, game: Game) {
+pub fn draw_verdict(edit picture: Picture, game: Game, has_earned_stamp: Bool) {
   if is_clean_try(game.night) {
-    draw_short_card(edit picture, "A CLEAN TRY!", "NOT A DROP WAS LOST")
+    praise = if has_earned_stamp { "THE STAMP IS YOURS!" } else { "NOT A DROP WAS LOST" }
+    draw_short_card(edit picture, "A CLEAN TRY!", praise)
   } else {
     draw_card(edit picture, 34, 35 + height_of(game.spills))
     heading = if game.night.water.is_dry() { "THE DISH IS DRY" } else { "NOT QUITE" }

@@ -61,15 +61,17 @@ test "every piece of advice can be lettered, in two rows" {
   expect rows.size == 2 and rows.join(" ") == advice and rows.all(row => text_width(row) <= 184)
 }
 
-fn verdict_on(spans: [Int]) -> Picture {
+fn verdict_on(spans: [Int], has_earned_stamp: Bool = false) -> Picture {
   var picture = Picture(216)
-  draw_verdict(edit picture, played_try(Lesson { guest: :cook, round: 1 }, spans))
+  draw_verdict(edit picture, played_try(Lesson { guest: :cook, round: 1 }, spans), has_earned_stamp)
   picture
 }
 
 test "a verdict says that the try was clean, or else gives the reasons and the advice" {
   clean = verdict_on([60, 12, 12, 42])
   expect shows(clean, "A CLEAN TRY!", :ink, scale: 2) and not shows(clean, "DROPS LOST", :red)
+  expect not shows(clean, "THE STAMP IS YOURS!", :ink)
+  expect shows(verdict_on([60, 12, 12, 42], true), "THE STAMP IS YOURS!", :ink)
 
   spilled = verdict_on([60, 30, 12, 42])
   expect shows(spilled, "NOT QUITE", :ink, scale: 2) and shows(spilled, "DROPS LOST", :red)
