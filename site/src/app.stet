@@ -27,8 +27,8 @@ live caption = match play.phase {
     "Hold to bend, and let go to spring up. Toss the water, bow beneath it, and rise for the catch."
   :playing | :paused if play.is_showing =>
     "Practice: Watch when he holds the button, and when he lets go."
-  :playing | :paused if play.is_practice =>
-    "Practice: {caption_for_try(play.lesson, play.timeline.game.night.visit)}"
+  :playing | :paused if play.timeline.game.night.only_visit is some(number) =>
+    "Practice: {caption_for_try(number, play.timeline.game.night.visit)}"
   :playing | :paused => caption_for(play.timeline.game.night.visit)
   :ending | :over => summary()
   :picking => "Pick a guest and a round to practice. Three clean tries in a row earn a stamp. You have {saved.stamps.size} of 56."

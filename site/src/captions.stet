@@ -1,6 +1,5 @@
 // The line under the picture. In the first round it teaches the game, a guest at a time.
 import ./rules/guests { Guest, round_of }
-import ./rules/practice { Lesson }
 import ./rules/spills { Spills }
 import ./rules/visit { Visit }
 
@@ -19,11 +18,14 @@ pub fn caption_for(visit: Visit) -> Text {
   }
 }
 
-// In practice, every round teaches as the first does, but nothing is said of applause.
-pub fn caption_for_try(lesson: Lesson, visit: Visit) -> Text {
-  if visit.stage is :slighted | :apology or visit.is_second_bow() { return caption_for(visit) }
-  if lesson.guest == :fox { return "The fox counts quickly. Dip, let go, bow, catch." }
-  lesson_from(lesson.guest)
+// A try has its visit's captions to the end, but nothing is said of applause.
+pub fn caption_for_try(number: Size, visit: Visit) -> Text {
+  caption = caption_for(if visit.number == number { visit } else { Visit { number } })
+  if caption == lesson_from(:fox) {
+    "The fox counts quickly. Dip, let go, bow, catch."
+  } else {
+    caption
+  }
 }
 
 table lesson_from(guest: Guest) -> Str {
