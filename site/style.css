@@ -106,10 +106,6 @@ canvas { display: block; width: 100%; height: 100%; object-fit: contain; image-r
 .stamp { display: grid; place-content: center; width: 80cqmin; height: 80cqmin; color: var(--cream); background: var(--red); }
 .stamp svg { width: 64cqmin; height: 64cqmin; shape-rendering: crispEdges; }
 
-@media (max-height: 30rem) {
-  .picker h2 { display: none; }
-}
-
 footer {
   display: flex;
   gap: 0.5rem;
@@ -154,4 +150,10 @@ footer button:focus-visible { outline: 3px solid var(--gold); }
   footer { flex-wrap: wrap; font-size: 0.9375rem; }
   footer button { flex: 1; max-width: 7.5rem; }
   footer p { flex-basis: 100%; min-height: 4lh; text-align: center; }
+}
+
+/* On one that's held sideways, the picture needs all the height it can get to keep its lettering. */
+@media (max-height: 30rem) and (orientation: landscape) {
+  footer { padding-block: 0.125rem; font-size: 0.75rem; line-height: 1.15; }
+  .picker h2 { display: none; }
 }

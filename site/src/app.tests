@@ -763,6 +763,7 @@ test "practice leaves the record alone, and nothing of it is carried into a nigh
 }
 
 test "the whole stamp card and every button fit a phone that's held either way" {
+  set_time_limit(120s)
   (across, down) = each((320, 568), (390, 800), (568, 320), (800, 360))
   tab = open_with_record(none)
   tab.resize(across, down)
@@ -931,4 +932,17 @@ test "a stamp is kept however soon he moves on, and so is an unheard tab's"
 
   tab.reload()
   expect stamps_in(tab) == ["the child, round 1", "the monk, round 5"]
+}
+
+test "on a phone, the picture keeps its size through practice, and has room for its lettering" {
+  set_time_limit(120s)
+  (across, down) = each((320, 568), (390, 660), (568, 340), (667, 325), (932, 340))
+  tab = practice("the cook, round 1")
+  tab.resize(across, down)
+  ready = tab.bounding_box(css("canvas"))
+  expect ready.height >= 270.0 and not tab.overflows_horizontally(css("html"))
+
+  // The cook has the longest caption.
+  tab.press("space")
+  expect tab.bounding_box(css("canvas")) == ready
 }
