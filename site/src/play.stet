@@ -209,14 +209,15 @@ fn leave(time: Micros) {
   @held = Set()
 
   // The page may never run again. Frames don't save, since a late press can undo what they earn.
-  if @phase == :paused and not @is_practice { _ = save_applause() }
+  if @phase == :paused { _ = save_applause() }
 }
 
 // Returns whether this night beats every other.
 fn save_applause() -> Bool {
-  applause = @timeline.game.score.applause
-  is_best = saved.record_applause(applause, @saved_applause)
-  @saved_applause = applause
+  game = @timeline.game
+  if game.night.is_try() { return false }
+  is_best = saved.record_applause(game, @saved_applause)
+  @saved_applause = game.score.applause
   is_best
 }
 
@@ -237,7 +238,7 @@ fn judge_try() {
   } else if @phase == :paused or @timeline.has_surely_ended() {
     @phase = :judged
     @practice = @practice.after_try(@timeline.game.night)
-    if @practice.has_earned_stamp() { saved.add_stamp(@lesson) }
+    if @practice.has_earned_stamp() { saved.add_stamp(@practice) }
   } else {
     @phase = :judging
   }

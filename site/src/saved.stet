@@ -1,6 +1,7 @@
 // What the browser remembers from one visit to the next.
 import storage
-import ./rules/practice { Lesson }
+import ./rules/game { Game }
+import ./rules/practice { Lesson, Practice }
 import ./rules/record { Record }
 
 live best = storage.slot("best-applause", 0)
@@ -17,7 +18,12 @@ pub live best_applause = @best.value
 pub live is_muted = @muted.value
 
 // Returns whether this night beats every other. `earlier` is what it saved last.
-pub fn record_applause(applause: Int, earlier: Int?) -> Bool {
+pub fn record_applause(game: Game, earlier: Int?) -> Bool {
+  // Practice never changes the record.
+  proved require not game.night.is_try()
+
+  applause = game.score.applause
+
   // A tab that was frozen hasn't heard what the others have saved.
   @tied.read_again()
   tied_at = @tied.value
@@ -33,7 +39,10 @@ pub fn record_applause(applause: Int, earlier: Int?) -> Bool {
 }
 
 // This adds to the newest card, so it keeps the stamps of a tab that it hasn't heard from.
-pub fn add_stamp(lesson: Lesson) {
+pub fn add_stamp(practice: Practice) {
+  proved require practice.has_earned_stamp()
+
+  lesson = practice.lesson
   @stamp_card.change(it => if not it.has(lesson) { it.push(lesson) })
 }
 

@@ -28,6 +28,10 @@ pub fn Game.step(edit self, is_held: Bool) -> List<Event> {
     every ride in @gifts.rides { ride.drop.lands_at > @night.now }
   }
 
+  // Each drop that's poured or missed gets one reason, and nothing else gets any.
+  claim @spills.losses.size - old @spills.losses.size
+    == old @night.water.kept() - @night.water.kept()
+
   // A goldfish stays for good.
   claim @gifts.goldfish >= old @gifts.goldfish
 

@@ -20,6 +20,10 @@ pub type Night {
   claim every drop in @water.spilled { @now < drop.lands_at <= @now + fall_time }
   // A signal never begins while he's busy.
   claim if @visit.has_just_entered(:signaling) { @kappa.is_upright() and @water.tossed.is_empty() }
+  // In a try, nobody else steps up.
+  claim if @only_visit is some(number) and @visit.number != number {
+    @visit.number == number + 1 and @visit.stage == :arriving
+  }
   // Nobody makes a bow too many.
   claim @visit.bows_made <= @visit.guest().bows
   claim if @visit.stage is :arriving | :turning_back | :signaling {

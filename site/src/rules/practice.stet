@@ -1,6 +1,7 @@
 // Practice, in which the player has one try after another at the same visit.
 import json { Json }
 import ./game { Game }
+import ./gifts { Gifts }
 import ./guests { Guest, guest_at, guests_per_round }
 import ./night { Night }
 import ./water { all_drops }
@@ -16,6 +17,11 @@ pub data Lesson { guest: Guest, round: Round }
 pub Lesson is Json
 
 pub fn Lesson.new_try(self) -> Game {
+  claim result.night.visit.guest() == @guest and result.night.visit.number / 8 + 1 == @round
+  claim result.night.only_visit == result.night.visit.number and result.night.visit.bows_made == 0
+  claim result.night.kappa.is_upright() and result.night.water.in_dish == 60
+  claim result.gifts == Gifts {}
+
   first = guests_per_round * (@round - 1)
   for number in first..first + guests_per_round {
     if guest_at(number) == @guest {
@@ -27,6 +33,11 @@ pub fn Lesson.new_try(self) -> Game {
 }
 
 pub fn is_clean_try(night: Night) -> Bool {
+  // Neither a night nor a try that's unfinished or has lost a drop is ever clean.
+  claim if result {
+    night.has_nobody_left() and night.water.on_ground + night.water.in_air() == 0
+  }
+
   number = night.only_visit else return false
   night.is_over()
     and night.bows_returned == guest_at(number).bows
@@ -45,3 +56,21 @@ pub fn Practice.after_try(self, night: Night) -> Practice {
 }
 
 pub fn Practice.has_earned_stamp(self) -> Bool { @in_a_row >= tries_per_stamp }
+
+// Whatever has happened since the pick, a stamp is earned just when the last three tries were
+// clean. The page never calls this.
+pub fn earns_stamp(lesson: Lesson, tries: [Night]) -> Bool {
+  claim result
+    == (tries.size >= 3 and every i in tries.size - 3..tries.size { is_clean_try(tries[i]) })
+
+  var practice = Practice(lesson)
+  for done, night in tries {
+    invariant practice.in_a_row <= done
+    invariant every i in done - practice.in_a_row..done { is_clean_try(tries[i]) }
+    invariant practice.in_a_row == done or not is_clean_try(tries[done - practice.in_a_row - 1])
+
+    practice = practice.after_try(night)
+  }
+
+  practice.has_earned_stamp()
+}

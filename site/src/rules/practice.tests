@@ -72,3 +72,9 @@ test "tick for tick, a try goes as its visit does in a night" (
     expect outlook(tried, tried_lamp) == outlook(real, real_lamp)
   }
 }
+
+test "a stamp takes three clean tries with no other between them" {
+  (clean, unclean) = (played_try(cook, [60, 12, 12, 42]).night, played_try(cook, []).night)
+  expect not earns_stamp(cook, [clean, clean, unclean, clean, clean])
+  expect earns_stamp(cook, [clean, clean, unclean, clean, clean, clean])
+}

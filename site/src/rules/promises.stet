@@ -6,7 +6,7 @@ import ./kappa { brim, full_bend }
 import ./night { Night }
 import ./toss { longest_dip, ticks_per_second }
 import ./visit { apology_time }
-import ./water { all_drops, longest_flight }
+import ./water { all_drops, fall_time, longest_flight }
 
 // Take any two nights, whoever is bowing and however much has been spilled. If the same dip ends in
 // both, then drop for drop, the water goes as high and stays up as long.
@@ -43,6 +43,11 @@ pub fn wait_out_stage(edit night: Night) {
     invariant every drop in night.water.tossed { drop.lands_at < old night.now + longest_flight }
     invariant if done > 0 and stage != :apology {
       night.kappa.press == 0 and night.kappa.bend <= max(full_bend - done, 0)
+    }
+
+    // A try whose guest is done only waits for what he spills as he rises.
+    invariant stage == :apology or every drop in night.water.spilled {
+      drop.lands_at <= old night.now + full_bend + fall_time
     }
 
     invariant done < longest_flight or stage == :bowing
@@ -103,6 +108,22 @@ pub fn raises_multiplier_unfairly(button: [Bool]) -> Bool {
   }
 
   false
+}
+
+// In a night or a try, however the button is pressed, the tally's reasons add up to the drops that
+// are lost. That's 60 once the dish is dry.
+pub fn play_for_tally(edit game: Game, button: [Bool]) -> Int {
+  require game.night.water.in_dish == all_drops and game.spills.losses.is_empty()
+  claim result == game.night.water.spilled.size + game.night.water.on_ground
+  claim if game.night.water.is_dry() { result == 60 }
+
+  for is_held in button {
+    invariant game.spills.losses.size + game.night.water.kept() == all_drops
+
+    _ = game.step(is_held)
+  }
+
+  game.spills.tally().sum(row => row.1)
 }
 
 // In any round, a nod pleases the child, and all the water stays in the dish.

@@ -1,5 +1,6 @@
 // These show that a real night meets each promise's conditions, so that none is about nothing.
 import ./playing { bowed_to_by, hold, rest_until, turn_of }
+import ./practice { Lesson }
 
 test "a dip after an apology is tossed like the night's first" {
   var first = Night(), later = bowed_to_by(turn_of(:monk, 4))
@@ -55,4 +56,10 @@ test "a night ends soon after its last drop is poured or missed" (is_tossed: Boo
   expect not night.is_over()
   run_dry(edit night, [false; 30])
   expect night.is_over()
+}
+
+test "a night's tally adds up to 60, and a try's to what it lost" {
+  var night = Game {}, tried = Lesson { guest: :grandmother, round: 1 }.new_try()
+  expect play_for_tally(edit night, List.filled(5000, false)) == 60
+  expect play_for_tally(edit tried, List.filled(5000, false)) == 24
 }

@@ -31,11 +31,34 @@ pub fn Spills.cost_of(self, reason: Reason) -> Int { @losses.count(loss => loss.
 
 // The drops lost for each reason that cost any.
 pub fn Spills.tally(self) -> List<(Reason, Int)> {
-  Reason.all.map(reason => (reason, @cost_of(reason))).filter(row => row.1 > 0)
+  claim result.sum(row => row.1) == @losses.size
+  claim every row in result { row.1 == @cost_of(row.0) and row.1 > 0 }
+
+  costs = Reason.all.map(reason => (reason, @cost_of(reason)))
+  proof costs_add_up(@losses)
+  prove costs.sum(row => row.1) == @losses.size
+  costs.filter(row => row.1 > 0)
+}
+
+proof fn costs_add_up(losses: [Loss]) {
+  claim Reason.all.sum(reason => losses.count(loss => loss.reason == reason)) == losses.size
+
+  if losses.size > 0 { costs_add_up(losses[..losses.size - 1]) }
 }
 
 // A tie goes to the earlier reason.
 pub fn Spills.costliest(self) -> Reason? {
+  claim (result is none) == @losses.is_empty()
+  claim if result is some(worst) {
+    every other: Reason {
+      if Int(other) < Int(worst) {
+        @cost_of(other) < @cost_of(worst)
+      } else {
+        @cost_of(other) <= @cost_of(worst)
+      }
+    }
+  }
+
   var costliest: Reason? = none, most = 0
   for reason in Reason.all {
     if @cost_of(reason) > most {
@@ -49,6 +72,16 @@ pub fn Spills.costliest(self) -> Reason? {
 
 // Takes in one tick of a night.
 pub fn Spills.note(edit self, before: Night, after: Night) {
+  // A drop keeps the reason that it was given.
+  claim @losses[..old @losses.size] == old @losses
+
+  // No advice asks for what can't be done or would fail the guest.
+  claim every loss in @losses[old @losses.size..] {
+    (loss.reason == :apology) == (before.visit.stage == :apology)
+      and not (loss.reason == :rose_late and after.visit.stage is :signaling | :bowing)
+      and not (loss.reason == :tossed_low and after.visit.guest() == :child)
+  }
+
   if after.visit.has_just_entered(:signaling) { @first_lamp_at = after.now }
   if after.water.tossed.last() is some(drop) and drop.left_at == after.now { @latest_toss = drop }
   @has_water_come_down = before.water.tossed.any(drop => drop.lands_at <= after.now)
