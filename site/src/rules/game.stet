@@ -32,6 +32,12 @@ pub fn Game.step(edit self, is_held: Bool) -> List<Event> {
   claim @spills.losses.size - old @spills.losses.size
     == old @night.water.kept() - @night.water.kept()
 
+  // The reasons go by the night alone, and by its latest first lamp.
+  claim if not (old @night).is_over() {
+    (old @spills).after_tick(old @night, @night) == @spills
+      and (not @night.visit.has_just_entered(:signaling) or @spills.first_lamp_at == @night.now)
+  }
+
   // A goldfish stays for good.
   claim @gifts.goldfish >= old @gifts.goldfish
 
@@ -73,6 +79,7 @@ fn Game.note(edit self, events: [Event]) {
 
   proved require every ride in @gifts.rides { ride.drop.lands_at > @night.now }
   claim identical(@night, old @night) and @gifts.goldfish == old @gifts.goldfish
+  claim identical(@spills, old @spills)
   claim @gifts.fetched() == old @gifts.fetched() + events.count(is_high_toss)
   claim every ride in @gifts.rides { ride.drop.lands_at > @night.now }
   claim @score.follows(old @score, events)

@@ -1,8 +1,11 @@
 // Why each drop was lost.
+import ./game { Game }
 import ./guests { time_to_rise }
 import ./night { Night }
 import ./visit { Visit }
 import ./water { Tossed }
+
+part honesty
 
 // A drop gets the first of these that fits.
 pub table Reason | label: Str      | advice: Str {
@@ -19,7 +22,7 @@ pub data Loss { reason: Reason, at: Int }
 
 pub type Spills {
   pub readonly losses: List<Loss> = [],
-  first_lamp_at: Int = 0,
+  pub readonly first_lamp_at: Int = 0,
   latest_toss: Tossed? = none,
   // On this tick, or earlier in the press that's under way.
   has_water_come_down: Bool = false,
@@ -91,6 +94,13 @@ pub fn Spills.note(edit self, before: Night, after: Night) {
   if lost > 0 {
     @losses.grow_by(lost, Loss { reason: @reason_for(before, after), at: after.now })
   }
+}
+
+// The same, for claims, which can't call `note`.
+pub fn Spills.after_tick(self, before: Night, after: Night) -> Spills? {
+  var spills = copy self
+  spills.note(before, after)
+  spills
 }
 
 // A missed drop is itself water that has come down, so all of a tick's drops have the same reason.

@@ -1,5 +1,5 @@
-import ./game { Game }
 import ./playing { button_for, model_game, owners_cases, play, play_from_lamp, turn_of }
+import ./practice { Lesson }
 import ./water { fall_time }
 
 // What one visit loses, in a night that has been faultless until then.
@@ -46,6 +46,16 @@ test "a toss is early until its first drop would miss the soonest end of the bow
 
 test "a dip with an empty dish isn't his latest toss" {
   expect spills_from(1, [60, 12, 20, 1, 33, 48]).tally() == [(:bowed_late, 26)]
+}
+
+// This shows that a real night and a real try meet the conditions of `play_side_by_side`.
+test "the owner's cases can be played side by side" {
+  case = owners_cases()[each(0..13)]
+  var tried = Lesson { guest: case.guest, round: case.round }.new_try()
+  var real = model_game(tried.night.visit.number, :signaling)
+  play_from_lamp(edit tried, [])
+  play_side_by_side(edit tried, edit real, button_for(case.spans) + button_for([1500]))
+  expect tried.night.is_over() and real.spills.tally() == case.lost
 }
 
 // A slow model, from the owner's words. `nights` has the night after each tick so far.
