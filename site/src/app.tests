@@ -946,3 +946,27 @@ test "on a phone, the picture keeps its size through practice, and has room for 
   tab.press("space")
   expect tab.bounding_box(css("canvas")) == ready
 }
+
+test "the canvas has the practice sign throughout, and a card only between tries" {
+  tab = practice("the cook, round 1")
+  tab.resize(400, 500)
+  wait(1s)
+  expect sign_card_and_tag(tab) == [:green, :red, :indigo]
+  tab.press("space")
+  tab.key_down("space")
+  wait(1s)
+  expect sign_card_and_tag(tab) == [:green, :ink, :pink]
+  wait(4s)
+  expect sign_card_and_tag(tab) == [:green, :red, :cream]
+}
+
+fn sign_card_and_tag(tab: BrowserTab) -> List<Color> {
+  [color_at(tab, 25, 7), color_at(tab, -98, 40), color_at(tab, 25, 102)]
+}
+
+test "pressing things at random in practice breaks nothing" {
+  set_time_limit(120s)
+  tab = practice("the grandmother, round 7")
+  tab.press("space")
+  tab.run_random_steps(30)
+}

@@ -116,3 +116,33 @@ test "Show me is clean for all 56, at its true speed, on a fast screen or a slow
   for frame in 9700..25_000 by gap { _ = timeline.show_to(ms(frame)) }
   expect is_clean_try(timeline.game.night)
 }
+
+test "a try's end isn't sure until a second of frames or a later press has followed it" {
+  // Left alone, this try ends in just under five seconds.
+  var timeline = Timeline(Lesson { guest: :child, round: 7 }.new_try(), 0)
+  for frame in 0..=5000 by 500 { _ = timeline.advance_to(ms(frame)) }
+  expect timeline.game.night.is_over() and not timeline.has_surely_ended()
+
+  var stalled = copy timeline, pressed = copy timeline
+  _ = stalled.advance_to(ms(60_000))
+  expect not stalled.has_surely_ended()
+  _ = stalled.set_button(true, ms(4800))
+  expect not stalled.game.night.is_over()
+
+  _ = pressed.set_button(true, ms(5000))
+  expect pressed.has_surely_ended()
+
+  for frame in [5400, 5800, 6000] {
+    _ = timeline.advance_to(ms(frame))
+    expect timeline.has_surely_ended() == (frame == 6000)
+  }
+}
+
+test "a release that's heard late takes back the reasons with the drops" {
+  var timeline = Timeline(Game {}, 0)
+  _ = timeline.set_button(true, 0)
+  _ = timeline.advance_to(ms(600))
+  expect timeline.game.spills.tally() == [(:held_too_long, 5)]
+  _ = timeline.set_button(false, ms(410))
+  expect timeline.game.spills.tally() == [(:held_too_long, 1)]
+}
