@@ -133,7 +133,6 @@ pub fn toggle_pause(time: Micros) {
 pub fn go_to_picker(time: Micros) {
   pause(time)
   end_night.stop()
-  @practice = Practice(@lesson)
   begin(@lesson.new_try(), :picking, time)
 }
 
