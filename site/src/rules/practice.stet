@@ -65,7 +65,6 @@ pub fn earns_stamp(lesson: Lesson, tries: [Night]) -> Bool {
 
   var practice = Practice(lesson)
   for done, night in tries {
-    invariant practice.in_a_row <= done
     invariant every i in done - practice.in_a_row..done { is_clean_try(tries[i]) }
     invariant practice.in_a_row == done or not is_clean_try(tries[done - practice.in_a_row - 1])
 

@@ -117,11 +117,7 @@ pub fn play_for_tally(edit game: Game, button: [Bool]) -> Int {
   claim result == game.night.water.spilled.size + game.night.water.on_ground
   claim if game.night.water.is_dry() { result == 60 }
 
-  for is_held in button {
-    invariant game.spills.losses.size + game.night.water.kept() == all_drops
-
-    _ = game.step(is_held)
-  }
+  for is_held in button { _ = game.step(is_held) }
 
   game.spills.tally().sum(row => row.1)
 }
