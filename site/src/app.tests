@@ -696,7 +696,7 @@ test "a try's verdict stays until a fresh press, which begins the next and doesn
   expect caption_of(tab) == "Practice: Press to try the mayor in round 1."
   play_try(tab, [60, 17, 12, 138])
   wait(5s)
-  expect caption_of(tab).starts_with("Practice: He lost 60 drops.")
+  expect caption_of(tab) == "Practice: He lost 60 drops, so he has none in a row."
   expect account_in(tab)
     == "Drops lost: Tossed low 60. Dip a little longer, so that the toss reaches the arrows."
   play_try(tab, [60, 18, 12, 138])
@@ -728,7 +728,8 @@ test "the keyboard alone can pick, pick again and go back to the title" {
 
   expect caption_of(tab) == "Practice: Press to try the fox in round 3."
   tab.press("space")
-  expect caption_of(tab) == "Practice: The fox counts quickly. Dip, let go, bow, catch."
+  expect caption_of(tab)
+    == "Practice: Bows get longer as the night goes on. Toss before the fox bows."
   tab.press_in("Pick", "enter")
   expect tab.is_focused("the fox, round 3")
   for key in ["tab", "enter", "space"] { tab.press(key) }
