@@ -70,7 +70,7 @@ fn greeting_stance(visit: Visit) -> Stance {
   hop = F64(ground) - 5.0 * max(wave(min(age, 40), 20), 0.0)
   match visit.stage {
     :arriving | :apology => Stance { x }
-    :signaling => Stance { x, lean: -0.2 * progress(age, visit.bow().warning) }
+    :signaling => Stance { x, lean: -0.2 * progress(age, visit.bow().warning()) }
     :bowing => Stance { x, lean: mix(-0.2, lowest, ease_out(progress(age, 8))), eyes: :shut }
     :pleased => Stance { x, y: hop, lean: rising, eyes: :smiling }
     :slighted => Stance { x, lean: rising, eyes: :startled }

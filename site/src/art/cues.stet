@@ -69,10 +69,9 @@ fn outcry(night: Night) -> Str? {
 
 // A lamp lights on each beat, and the bow comes on the beat after the last.
 fn draw_signal(edit picture: Picture, visit: Visit) {
-  guest = visit.guest()
-  draw_bubble(edit picture, request_of(guest, visit.is_second_bow()), :cream)
+  draw_bubble(edit picture, request_of(visit.guest(), visit.is_second_bow()), :cream)
   for beat in 0..beats_per_signal {
-    lit_for = visit.stage_age - beat * guest.beat
+    lit_for = visit.stage_age - beat * visit.bow().beat
     radius = if 0 <= lit_for < 6 { 5.0 } else { 3.5 }
     lamp = oval(0, 0, radius, radius, if lit_for >= 0 { :red } else { :cream }).inked()
     draw(edit picture, [lamp], Pose { x: F64(guest_x + 14 * (beat - 1)), y: F64(bubble_top + 20) })

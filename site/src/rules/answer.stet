@@ -17,7 +17,7 @@ pub fn answer_to(bow: Bow) -> Answer {
 
   dip = bow.toss_needed().power
   Answer {
-    wait: bow.warning - bow.depth - time_to_press_again - dip,
+    wait: bow.warning() - bow.depth - time_to_press_again - dip,
     dip,
     bow: bow.depth + bow.hold,
   }
@@ -106,7 +106,7 @@ spec fn is_unspoiled(before: Night, night: Night, ticks: Int) -> Bool {
 
 spec fn signal_left(night: Night) -> Int {
   if night.visit.stage == :signaling {
-    night.visit.bow().warning - night.visit.stage_age
+    night.visit.bow().warning() - night.visit.stage_age
   } else {
     0
   }

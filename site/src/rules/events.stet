@@ -48,9 +48,9 @@ pub fn events_between(before: Night, after: Night) -> List<Event> {
 }
 
 fn guest_event(visit: Visit) -> Event? {
-  guest = visit.guest()
+  (guest, beat) = (visit.guest(), visit.bow().beat)
   match visit.stage {
-    :signaling if visit.stage_age % guest.beat == 0 => :beat(visit.stage_age / guest.beat)
+    :signaling if visit.stage_age % beat == 0 => :beat(visit.stage_age / beat)
     :bowing if visit.stage_age == 0 => :bowed(guest)
     :pleased if visit.stage_age == 0 => :pleased(guest)
     :slighted if visit.stage_age == 0 => :slighted

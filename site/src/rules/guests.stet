@@ -39,9 +39,12 @@ pub fn guest_at(number: Size) -> Guest {
   Guest.all[(round_of(number) + place * stride) % others]
 }
 
-// One bow that has to be answered. The guest signals for `warning` ticks, bows, and then waits
+// One bow that has to be answered. The guest lights a lamp every `beat` ticks, bows, and then waits
 // `patience` ticks for the kappa to reach `depth`, where he has to stay for `hold` ticks.
-pub data Bow { depth: Bend, hold: Size, warning: Size, patience: Size }
+pub data Bow { depth: Bend, hold: Size, beat: Size, patience: Size }
+
+// The ticks from the first lamp to the bow.
+pub fn Bow.warning(self) -> Int { @beat * beats_per_signal }
 
 // As the night goes on, the guests wait less, and the adults expect longer bows.
 pub fn bow_of(guest: Guest, round: Size) -> Bow {
@@ -53,7 +56,7 @@ pub fn bow_of(guest: Guest, round: Size) -> Bow {
   Bow {
     depth: guest.depth,
     hold: guest.hold + formality,
-    warning: guest.beat * beats_per_signal,
+    beat: guest.beat,
     patience: patience_in(round),
   }
 }

@@ -115,7 +115,7 @@ fn Spills.reason_for(self, before: Night, after: Night) -> Reason {
     return :tossed_low
   }
 
-  surely_wanted_until = @first_lamp_at + bow.warning + bow.hold + time_to_rise
+  surely_wanted_until = @first_lamp_at + bow.warning() + bow.hold + time_to_rise
   if drop.left_at + drop.toss.air_time() <= surely_wanted_until {
     :tossed_early
   } else {

@@ -39,7 +39,7 @@ pub fn Visit.is_second_bow(self) -> Bool {
 }
 
 pub spec fn Visit.is_about_to_bow(self) -> Bool {
-  @stage == :signaling and @stage_age + 1 >= @bow().warning
+  @stage == :signaling and @stage_age + 1 >= @bow().warning()
 }
 
 // The guest has bowed, and he has yet to bow back.
@@ -59,7 +59,7 @@ pub fn Visit.step(edit self, kappa: Glance) {
     :arriving | :turning_back => if @stage_age >= walk_time and kappa.is_ready {
       @enter(:signaling)
     }
-    :signaling => if @stage_age >= @bow().warning { @begin_bow() }
+    :signaling => if @stage_age >= @bow().warning() { @begin_bow() }
     :bowing => @watch_answer(kappa.bend)
     :pleased => if @stage_age >= pause_time { @move_on() }
     :slighted => if @stage_age >= pause_time and kappa.is_ready { @enter(:apology) }
