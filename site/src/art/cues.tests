@@ -11,11 +11,16 @@ fn cues_of(game: Game) -> Picture {
 
 fn lamps_of(game: Game) -> List<Color> { [46, 60, 74].map(x => cues_of(game).at(x, 128)) }
 
-test "the monk asks for a deep bow, and lights a lamp every fifty ticks" {
-  var game = model_game(5, :signaling)
+test "the monk asks for a deep bow, and lights a lamp every fifty ticks, or sooner from round 8" {
+  (round, beat) = each((1, 50), (7, 50), (8, 48), (12, 40), (13, 40), (20, 40))
+  var game = model_game(turn_of(:monk, round - 1), :signaling)
   expect shows(cues_of(game), "DEEP BOW", :ink)
   expect lamps_of(game) == [:red, :cream, :cream]
-  play(edit game, false, 99)
+  play(edit game, false, beat - 1)
+  expect lamps_of(game) == [:red, :cream, :cream]
+  play(edit game, false, 1)
+  expect lamps_of(game) == [:red, :red, :cream]
+  play(edit game, false, beat - 1)
   expect lamps_of(game) == [:red, :red, :cream]
   play(edit game, false, 1)
   expect lamps_of(game) == [:red, :red, :red]
@@ -50,6 +55,17 @@ test "the cook's arrows ask for a longer dip as his bows get longer" {
   expect not cues_of(game).pixels.has(:green)
   play(edit game, true, 1)
   expect cues_of(game).pixels.has(:green)
+}
+
+fn arrows_for(guest: Guest, round: Size) -> List<Color> {
+  var picture = Picture(216)
+  draw_aim(edit picture, model_game(turn_of(guest, round), :signaling).night)
+  picture.pixels
+}
+
+test "in the late rounds, the mayor's arrows are where they were in round 7" {
+  expect arrows_for(:mayor, each(7, 11)) == arrows_for(:mayor, 6)
+  expect arrows_for(:mayor, 5) != arrows_for(:mayor, 6)
 }
 
 test "he's told to rise as soon as the bow is done, and shown what it earned" {

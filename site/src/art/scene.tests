@@ -1,7 +1,7 @@
 import ../rules/answer { model_holds }
 import ../rules/guests { Guest }
 import ../rules/night { Night }
-import ../rules/playing { model_game, play, play_from_lamp, played_try }
+import ../rules/playing { listed_beat, model_game, play, play_from_lamp, played_try }
 import ../rules/practice { Lesson }
 import ./backdrop { backdrop }
 import ./picture { Color }
@@ -58,12 +58,12 @@ test "in the whole scene, the airborne drops take the color of each firework tha
 }
 
 test "in the whole scene, every guest in every round lights three lamps in turn before bowing" {
-  var game = Game { night: Night(first_guest: each(0..56)) }
+  var game = Game { night: Night(first_guest: each(0..96)) }
   play(edit game, false, 80)
   for lit in 1..=3 {
     scene = scene_of(game, 0)
     expect [46, 60, 74].count(x => scene.at(x, 128) == :red) == lit
-    play(edit game, false, game.night.visit.guest().beat)
+    play(edit game, false, listed_beat(game.night.visit.number))
   }
 
   expect game.night.visit.has_just_entered(:bowing)

@@ -10,14 +10,15 @@ import ./water { longest_flight }
 // Wait, dip, let go for `time_to_press_again`, and then bow, each for this many ticks.
 pub data Answer { wait: Int, dip: Power, bow: Int }
 
-// It's timed to reach its depth just as the guest bows.
+// It's timed to reach its depth just as the guest bows. Where a late round's count is too quick for
+// that, it begins as soon as the signal is noticed, and gets there while the guest waits.
 pub fn answer_to(bow: Bow) -> Answer {
   claim terminates
   claim never panics
 
   dip = bow.toss_needed().power
   Answer {
-    wait: bow.warning() - bow.depth - time_to_press_again - dip,
+    wait: max(bow.warning() - bow.depth - time_to_press_again - dip, time_to_notice),
     dip,
     bow: bow.depth + bow.hold,
   }

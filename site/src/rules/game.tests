@@ -1,5 +1,6 @@
 import ./answer { model_holds }
-import ./playing { model_game, play }
+import ./guests { Guest, guest_at }
+import ./playing { listed_beat, model_game, play, turn_of }
 import ./visit { Stage }
 
 fn toss_and_catch(edit game: Game, dip: Int) {
@@ -42,6 +43,41 @@ test "a guest counts three beats before bowing" {
   var game = Game {}
   heard = List.filled_by(200, _ => game.step(false)).flat_map(events => events)
   expect heard == [:beat(0), :beat(1), :beat(2), :bowed(:child)]
+}
+
+// When each lamp and bow of this visit is heard, in ticks from the first lamp of its signal.
+fn count_heard(number: Size) -> List<Int> {
+  var game = Game { night: Night(first_guest: number) }, ticks = List<Int>(), first_lamp = 0
+  while game.night.visit.number == number {
+    for event in game.step(model_holds(game.night.visit)) {
+      if event == :beat(0) { first_lamp = game.night.now }
+      if event is :beat(_) | :bowed(_) { ticks.push(game.night.now - first_lamp) }
+    }
+  }
+
+  ticks
+}
+
+test "the owner's guests count faster from round 8 to round 12" {
+  expect count_heard(turn_of(:monk, 6)) == [0, 50, 100, 150]
+  expect count_heard(turn_of(:monk, 7)) == [0, 48, 96, 144]
+  for round in [12, 13, 20] {
+    expect count_heard(turn_of(:monk, round - 1)) == [0, 40, 80, 120]
+  }
+
+  expect count_heard(turn_of(:cook, 8)) == [0, 28, 56, 84]
+  expect count_heard(turn_of(:child, 6)) == [0, 27, 54, 81]
+  expect count_heard(turn_of(:child, 11)) == [0, 17, 34, 51]
+  expect count_heard(turn_of(:grandmother, 8)) == [0, 30, 60, 90, 0, 30, 60, 90]
+  expect count_heard(turn_of(:mayor, 7)) == [0, 38, 76, 114]
+}
+
+test "every signal in every round keeps the beat that's listed for it" {
+  number = each(0..104)
+  beat = listed_beat(number)
+  signal: List<Int> = [0, beat, 2 * beat, 3 * beat]
+  expect count_heard(number)
+    == (if guest_at(number) == :grandmother { signal + signal } else { signal })
 }
 
 test "however the button is pressed, the night ends once" (presses: List<(u8, u8)>) {

@@ -3,7 +3,7 @@ import ./kappa { Bend }
 import ./toss { Toss, weakest_toss }
 
 // `depth` is the bend that answers them, and `hold` is how many ticks it has to last in the first
-// round. `beat` is the tempo at which they count in their bow.
+// round. `beat` is the tempo at which they count in their bow, until they begin to hurry.
 pub table Guest | title: Str        | depth: Bend | hold: Int | beat: Int | bows: Int | worth: Int {
   child         | "the child"       | 3           | 1         | 27        | 1         | 10
   cook          | "the cook"        | 28          | 14        | 32        | 1         | 20
@@ -23,6 +23,9 @@ pub const beats_per_signal = 3
 pub const time_to_notice = 30
 pub const time_to_press_again = 10
 pub const time_to_rise = 18
+
+// An answer may be this many ticks early or late.
+const leeway = 6
 
 // A nod is a press of this many ticks.
 pub const nod_time = 3
@@ -46,19 +49,33 @@ pub data Bow { depth: Bend, hold: Size, beat: Size, patience: Size }
 // The ticks from the first lamp to the bow.
 pub fn Bow.warning(self) -> Int { @beat * beats_per_signal }
 
-// As the night goes on, the guests wait less, and the adults expect longer bows.
+// How many times the count has quickened. It does in each round from the eighth to the twelfth.
+pub fn hurry_in(round: Size) -> Int { round.clamp(6, 11) - 6 }
+
+// As the night goes on, the guests wait less, and the adults expect longer bows. After that they
+// count faster, though never too fast to be answered.
 pub fn bow_of(guest: Guest, round: Size) -> Bow {
   // In every round, a child needs only a nod, and the mayor's bow outlasts any low toss.
   claim if guest == :child { result.depth <= nod_time and result.hold == 1 }
   claim if guest == :mayor { result.toss_needed().is_high() }
 
   formality = if guest == :child { 0 } else { 4 * min(round, 6) }
-  Bow {
+  bow = Bow {
     depth: guest.depth,
     hold: guest.hold + formality,
     beat: guest.beat,
     patience: patience_in(round),
   }
+
+  hurry = hurry_in(round)
+  if hurry == 0 { return bow }
+  Bow { ..bow, beat: max(guest.beat - 2 * hurry, bow.shortest_beat()) }
+}
+
+// Any faster, and a person couldn't notice the signal, toss, and be down before the guest gives up.
+fn Bow.shortest_beat(self) -> Int {
+  time_to_get_down = @toss_needed().power + time_to_press_again + @depth
+  (time_to_notice + leeway + time_to_get_down - @patience).ceil_div(beats_per_signal)
 }
 
 pub proof fn no_round_is_easier_than_the_last(guest: Guest, earlier: Size, later: Size) {
@@ -66,9 +83,15 @@ pub proof fn no_round_is_easier_than_the_last(guest: Guest, earlier: Size, later
   claim bow_of(guest, later).depth == bow_of(guest, earlier).depth
   claim bow_of(guest, later).hold >= bow_of(guest, earlier).hold
   claim bow_of(guest, later).patience <= bow_of(guest, earlier).patience
+  claim bow_of(guest, later).beat <= bow_of(guest, earlier).beat
 
-  // From the seventh on they're all alike, so a test of that one covers the rest.
-  claim if earlier >= 6 { bow_of(guest, later) == bow_of(guest, earlier) }
+  // From the seventh on, only the count changes.
+  claim if earlier >= 6 {
+    Bow { ..bow_of(guest, later), beat: bow_of(guest, earlier).beat } == bow_of(guest, earlier)
+  }
+
+  // From the twelfth on they're all alike, so a test of that one covers the rest.
+  claim if earlier >= 11 { bow_of(guest, later) == bow_of(guest, earlier) }
 }
 
 table patience_in(round: Size) -> Int {

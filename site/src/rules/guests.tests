@@ -16,7 +16,8 @@ test "in the first round, only the mayor calls for a high toss" (guest: Guest) {
 }
 
 expect bow_of(:cook, 0) == Bow { depth: 28, hold: 14, beat: 32, patience: 270 }
-expect bow_of(:cook, 99) == Bow { depth: 28, hold: 38, beat: 32, patience: 10 }
+expect bow_of(:cook, 6) == Bow { depth: 28, hold: 38, beat: 32, patience: 10 }
+expect bow_of(:cook, 99) == Bow { depth: 28, hold: 38, beat: 26, patience: 10 }
 
 test "up to the seventh round, an adult waits less or expects a longer bow each time" {
   bows = List.filled_by(8, round => bow_of(:fox, round))

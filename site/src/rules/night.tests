@@ -1,5 +1,5 @@
 import ./guests { guest_at }
-import ./playing { bowed_to_by, hold, rest, rest_until, toss_and_bow, turn_of }
+import ./playing { bowed_to_by, hold, listed_beat, rest, rest_until, toss_and_bow, turn_of }
 import ./visit { Stage }
 
 const cook = 1
@@ -8,7 +8,7 @@ const monk = 5
 const mayor = 7
 
 test "a child needs only a nod, in every round" {
-  var night = bowed_to_by(turn_of(:child, each(0..8)))
+  var night = bowed_to_by(turn_of(:child, each(0..13)))
   hold(edit night, 3)
   expect night.visit.stage == :pleased
   rest(edit night, 100)
@@ -42,12 +42,12 @@ test "the mayor needs a toss above the lanterns, however soon the bow follows it
 }
 
 test "in every round, a toss that leaves him just time to get down for the mayor has to be high" {
-  (round, dip) = (each(0..8), each(1..=24))
+  (round, dip) = (each(0..13), each(1..=24))
   var night = Night(first_guest: turn_of(:mayor, round))
   rest_until(edit night, :signaling)
 
-  // He signals for 120 ticks, and it takes 40 to get down.
-  rest(edit night, 120 - 40 - 1 - dip)
+  // He signals for three beats, and it takes 40 ticks to get down.
+  rest(edit night, 3 * listed_beat(night.visit.number) - 40 - 1 - dip)
   hold(edit night, dip)
   rest(edit night, 1)
   while night.visit.stage is :signaling | :bowing and not night.is_over() { night.step(true) }
@@ -143,7 +143,7 @@ test "a dish that has been spilled from is tossed just as a full one is" {
 }
 
 test "every guest in every round gets an apology for each bow that's ignored" {
-  number = each(0..64)
+  number = each(0..104)
   var night = Night(first_guest: number), stages = List<Stage>()
   while night.visit.number == number {
     night.step(false)

@@ -31,6 +31,24 @@ pub fn turn_of(guest: Guest, round: Size) -> Size {
   number
 }
 
+// README.md's beats for rounds 7 to 12, worked out by hand.
+table beats_of(guest: Guest) -> List<Int> {
+  :child       => [27, 25, 23, 21, 19, 17]
+  :cook        => [32, 30, 28, 26, 26, 26]
+  :dancer      => [30, 28, 28, 28, 28, 28]
+  :grandmother => [34, 32, 30, 28, 28, 28]
+  :fox         => [27, 26, 26, 26, 26, 26]
+  :monk        => [50, 48, 46, 44, 42, 40]
+  :wrestler    => [38, 36, 34, 32, 31, 31]
+  :mayor       => [40, 38, 36, 34, 33, 33]
+}
+
+// The beat that the guest at this place in the line should keep.
+pub fn listed_beat(number: Size) -> Int {
+  round = number / 8 + 1
+  beats_of(guest_at(number))[if round <= 7 { 0 } else if round <= 12 { round - 7 } else { 5 }]
+}
+
 // The night at the moment when the guest at this place in the line bows.
 pub fn bowed_to_by(number: Size) -> Night {
   var night = Night(first_guest: number)
@@ -107,5 +125,23 @@ pub fn owners_cases() -> List<Case> {
     case(:cook, 1, [96, 18, 12, 66], []),
     case(:cook, 7, [96, 18, 12, 66], [(:apology, 12)]),
     case(:grandmother, 1, [], [(:apology, 24)]),
+  ]
+}
+
+// These are for a night alone, since practice stops at round 7.
+pub fn owners_late_cases() -> List<Case> {
+  [
+    case(:monk, 7, [88, 18, 10, 96], []),
+    case(:monk, 12, [88, 18, 10, 96], [(:apology, 12)]),
+    case(:monk, 12, [58, 18, 10, 96], []),
+    case(:monk, 20, [58, 18, 10, 96], []),
+    case(:cook, 7, [54, 14, 10, 66], []),
+    case(:cook, 9, [54, 14, 10, 66], [(:apology, 12)]),
+    case(:cook, 9, [36, 14, 10, 66], []),
+    case(:child, 7, [54, 6], [(:apology, 12)]),
+    case(:child, 12, [54, 6], []),
+    case(:child, 7, [84, 6], []),
+    case(:child, 12, [84, 6], [(:apology, 12)]),
+    case(:mayor, 8, [42, 24, 10, 162], []),
   ]
 }

@@ -6,7 +6,7 @@ import ./guests { Guest, guest_at, guests_per_round }
 import ./night { Night }
 import ./water { all_drops }
 
-// Later rounds are just like this one.
+// Later rounds only count faster than this one.
 pub const last_round = 7
 
 // This counts from 1, as the player does.

@@ -1,4 +1,7 @@
-import ./playing { button_for, model_game, owners_cases, play, play_from_lamp, turn_of }
+import ./playing {
+  button_for, listed_beat, model_game, owners_cases, owners_late_cases, play, play_from_lamp,
+  turn_of,
+}
 import ./practice { Lesson }
 import ./water { fall_time }
 
@@ -13,6 +16,12 @@ fn spills_from(number: Size, spans: [Int]) -> Spills {
 
 test "the owner's cases lose what they should in a night" {
   case = owners_cases()[each(0..13)]
+  expect spills_from(turn_of(case.guest, case.round - 1), case.spans).tally() == case.lost
+}
+
+// A visit that loses nothing had no apology, so its bow was returned.
+test "the owner's cases for the late rounds lose what they should" {
+  case = owners_late_cases()[each(0..12)]
   expect spills_from(turn_of(case.guest, case.round - 1), case.spans).tally() == case.lost
 }
 
@@ -42,6 +51,14 @@ test "a toss is early until its first drop would miss the soonest end of the bow
   // wait.
   expect spills_from(1, [27, 12, 60, 48]).costliest() == :tossed_early
   expect spills_from(1, [28, 12, 59, 48]).costliest() == :bowed_late
+}
+
+test "in a late round, whether a toss is early goes by when the bow really comes" {
+  // In round 12 the monk's bow is wanted for at least 120 + 60 + 18 ticks, which is 30 fewer than
+  // in round 7. This toss's first drop lands 187 after the wait.
+  expect spills_from(turn_of(:monk, 11), [11, 18, 60, 130]).losses[0].reason == :tossed_early
+  expect spills_from(turn_of(:monk, 11), [12, 18, 59, 130]).losses[0].reason == :bowed_late
+  expect spills_from(turn_of(:monk, 6), [12, 18, 59, 130]).losses[0].reason == :tossed_early
 }
 
 test "a dip with an empty dish isn't his latest toss" {
@@ -80,7 +97,8 @@ fn model_reason(nights: [Night], is_poured: Bool) -> Reason {
     else panic("the toss had no drops")
   (guest, bow) = (nights[lamp].visit.guest(), nights[lamp].visit.bow())
   if guest != :child and first.toss.height() < bow.toss_needed().height() { return :tossed_low }
-  if first.lands_at <= lamp + 3 * guest.beat + bow.hold + 18 { :tossed_early } else { :bowed_late }
+  bows_at = lamp + 3 * listed_beat(nights[lamp].visit.number)
+  if first.lands_at <= bows_at + bow.hold + 18 { :tossed_early } else { :bowed_late }
 }
 
 test "each drop gets the reason that a slow model gives it" (
@@ -88,7 +106,7 @@ test "each drop gets the reason that a slow model gives it" (
   answers: List<(u8, u8, u8, u8)>,
 ) {
   spans = answers.flat_map(((wait, dip, gap, bow)) => [Int(wait), dip % 32, gap % 100, bow % 150])
-  var game = Game { night: Night(first_guest: number % 56) }, expected = List<Loss>()
+  var game = Game { night: Night(first_guest: number % 104) }, expected = List<Loss>()
   var nights: List<Night> = [game.night]
   for is_held in button_for([80]) + button_for(spans) {
     if game.night.is_over() { break }
