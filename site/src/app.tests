@@ -173,30 +173,33 @@ test "a player who does as the captions say earns applause, and the best night i
 }
 
 test "the space bar can answer every guest without a spill, up to the end of the hardest round" {
-  set_time_limit(5m)
+  set_time_limit(8m)
   tab = begin()
   tab.set_frame_rate(2)
   tab.resize(216, 400)
 
   // This night is played alongside the page's, to say when to press.
   var night = Night()
-  while night.visit.number < 7 * 8 {
+  while night.visit.number < 12 * 8 {
     (is_held, since) = (model_holds(night.visit), night.now)
     while model_holds(night.visit) == is_held { night.step(is_held) }
 
     // This ends in the middle of the last tick.
     time = Duration.from_ms((night.now - since) * 1000 / 60 - 8)
     if is_held { hold_space(tab, time) } else { wait(time) }
+    if night.visit.guest() == :mayor and night.visit.stage == :signaling {
+      expect caption_of(tab).starts_with("The festival is closing") == (night.visit.number >= 7 * 8)
+    }
   }
 
   expect scene_of(tab) == at_rest
 
-  // Pouring the dish dry also answers the child, who begins the next round.
+  // Pouring the dish dry also answers the monk, who begins the next round, for his plain worth.
   hold_space(tab, 5s)
 
   // A round is worth 330, or 790 with the first round's multipliers, and brings one goldfish.
-  applause = 790 + (4 * (20 + 30 + 30) + 5 * 250) + 5 * (5 * 330) + 7 * 100 + 5 * 10
-  expect caption_of(tab).starts_with("He returned 64 bows, for {applause} applause.")
+  applause = 790 + (4 * (20 + 30 + 30) + 5 * 250) + 10 * (5 * 330) + 12 * 100 + 40
+  expect caption_of(tab).starts_with("He returned 109 bows, for {applause} applause.")
   expect not has_saved_a_stamp(tab)
 }
 

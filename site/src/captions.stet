@@ -1,5 +1,5 @@
 // The line under the picture. In the first round it teaches the game, a guest at a time.
-import ./rules/guests { Guest, round_of }
+import ./rules/guests { Guest, hurry_in, round_of }
 import ./rules/spills { Spills }
 import ./rules/visit { Visit }
 
@@ -10,7 +10,12 @@ pub fn caption_for(visit: Visit) -> Text {
   }
 
   if visit.is_second_bow() { return "Wait for it. She always bows twice." }
-  match round_of(visit.number) {
+  round = round_of(visit.number)
+  if hurry_in(round) > 0 {
+    return "The festival is closing, and the guests are counting faster. Toss sooner!"
+  }
+
+  match round {
     0 => lesson_from(guest)
     1 => "Here is {guest.title} again, with a little less patience."
     2..=3 => "Bows get longer as the night goes on. Toss before {guest.title} bows."

@@ -1,4 +1,4 @@
-import ./rules/playing { model_game }
+import ./rules/playing { model_game, play, turn_of }
 import ./rules/visit { Stage }
 
 fn caption_at(number: Int, stage: Stage) -> Text {
@@ -10,10 +10,29 @@ expect caption_at(3, :turning_back) == "Wait for it. She always bows twice."
 expect caption_at(8, :signaling) == "Here is the cook again, with a little less patience."
 expect caption_for(Visit { number: 4, stage: :apology }).starts_with("He has kept the fox waiting")
 
+const closing = "The festival is closing, and the guests are counting faster. Toss sooner!"
+
+test "from round 8, the caption warns that the guests are counting faster" {
+  expect caption_at(turn_of(:monk, 6), :signaling)
+    == "It's late, and the monk will hardly wait. Be down as the bow comes."
+  expect caption_at(turn_of(:monk, each(7, 11, 19)), :signaling) == closing
+  expect caption_at(55, :pleased) != closing and caption_at(56, :arriving) == closing
+}
+
+test "an apology and the grandmother's second bow come before the warning" {
+  var game = model_game(turn_of(:monk, 7), :signaling)
+  play(edit game, false, each(154, 210))
+  expect caption_for(game.night.visit)
+    == "He has kept the monk waiting, and can't help bowing in apology."
+  expect caption_at(turn_of(:grandmother, 7), :signaling) == closing
+  expect caption_at(turn_of(:grandmother, 7), :turning_back)
+    == "Wait for it. She always bows twice."
+}
+
 // By the seventh round, the third lamp is too late to toss for the cook.
 test "a try's caption suits its round, and says nothing of applause or of the next guest" {
   number = each(0..56)
   caption = caption_for_try(number, Visit { number })
   expect not caption.contains("applause") and caption.contains("third lamp") == (number == 1)
-  expect caption_for_try(number, Visit { number: number + 1 }) == caption
+  expect caption != closing and caption_for_try(number, Visit { number: number + 1 }) == caption
 }
