@@ -178,24 +178,32 @@ const time_to_level = 4
 
 fn bow_beneath(edit night: Night, ticks: Int) {
   spec bow = old night.visit.bow()
-  proved require signal_left(night) == bow.depth and ticks == bow.depth + bow.hold
+  spec until_bow = signal_left(old night)
+  proved require 0 < until_bow <= bow.depth <= until_bow + bow.patience
+  proved require ticks == bow.depth + bow.hold
   proved require is_aloft_for(night, ticks + time_to_level) and night.kappa.is_upright()
   claim is_unspoiled(old night, night, ticks) and is_aloft_for(night, time_to_level)
   claim night.visit.stage == :pleased and night.bows_returned == old night.bows_returned + 1
   claim (old night).after_ticks(true, ticks) == night
 
+  // If the guest is already waiting, the tick on which he gets down counts toward the bow.
+  spec counts_from = max(until_bow, bow.depth - 1)
+  spec pleased_at = counts_from + bow.hold
   for done in 0..ticks {
     invariant (old night).after_ticks(true, done) == night
     invariant is_unspoiled(old night, night, done)
     invariant is_aloft_for(night, ticks + time_to_level - done)
     invariant night.kappa.bend == min(done, full_bend)
-    invariant night.bows_returned == old night.bows_returned + (if done == ticks { 1 } else { 0 })
-    invariant if done < bow.depth {
+    invariant night.bows_returned
+      == old night.bows_returned + (if done >= pleased_at { 1 } else { 0 })
+    invariant if done < until_bow {
       signal_went_on(old night, night, done)
-    } else if done < ticks {
-      night.visit.stage == :bowing and night.visit.answered_for == done - bow.depth
+    } else if done < pleased_at {
+      night.visit.stage == :bowing
+        and night.visit.stage_age == done - until_bow
+        and night.visit.answered_for == max(done - counts_from, 0)
     } else {
-      night.visit.stage == :pleased
+      night.visit.stage == :pleased and night.visit.stage_age == done - pleased_at
     }
 
     night.step(true)

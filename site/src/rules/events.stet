@@ -32,6 +32,14 @@ pub fn events_between(before: Night, after: Night) -> List<Event> {
 
   claim result.has(:spilled) == (after.water.kept() < before.water.kept())
   claim result.has(:beat(0)) == after.visit.has_just_entered(:signaling)
+
+  // A signal keeps one steady beat. A lamp sounds on each of the three, and at no other time.
+  spec visit = after.visit
+  claim every lamp in 0..3 {
+    result.has(:beat(lamp))
+      == (visit.stage == :signaling and visit.stage_age == lamp * visit.bow().beat)
+  }
+
   claim result.has(:slighted) == after.visit.has_just_entered(:slighted)
   claim result.count(is_pleased) == (if after.visit.has_just_entered(:pleased) { 1 } else { 0 })
 

@@ -94,6 +94,27 @@ pub proof fn no_round_is_easier_than_the_last(guest: Guest, earlier: Size, later
   claim if earlier >= 11 { bow_of(guest, later) == bow_of(guest, earlier) }
 }
 
+// Rounds count from 0 here, so the first seven end at 6.
+pub proof fn only_late_rounds_count_faster(guest: Guest, round: Size) {
+  spec bow = bow_of(guest, round)
+  claim if round <= 6 { bow.beat == guest.beat }
+
+  // The beat is two ticks shorter than in the round before, unless one tick shorter than it is
+  // would leave a person less than half a second and a tenth before they had to dip.
+  claim if 7 <= round <= 11 {
+    wanted = bow_of(guest, round - 1).beat - 2
+    bow.beat == wanted or (bow.beat > wanted and time_to_spare(bow, bow.beat - 1) < 30 + 6)
+  }
+
+  // No count ever leaves less than that.
+  claim time_to_spare(bow, bow.beat) >= 30 + 6
+}
+
+// How long a person could wait after the first lamp, and still toss and be down in time.
+spec fn time_to_spare(bow: Bow, beat: Int) -> Int {
+  3 * beat + bow.patience - bow.depth - time_to_press_again - bow.toss_needed().power
+}
+
 table patience_in(round: Size) -> Int {
   0    => 270
   1    => 110

@@ -20,6 +20,8 @@ pub type Night {
   claim every drop in @water.spilled { @now < drop.lands_at <= @now + fall_time }
   // A signal never begins while he's busy.
   claim if @visit.has_just_entered(:signaling) { @kappa.is_upright() and @water.tossed.is_empty() }
+  // A signal lasts for just three of its beats.
+  claim if @visit.stage == :signaling { @visit.stage_age < 3 * @visit.bow().beat }
   // In a try, nobody else steps up.
   claim if @only_visit is some(number) and @visit.number != number {
     @visit.number == number + 1 and @visit.stage == :arriving

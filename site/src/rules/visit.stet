@@ -39,7 +39,7 @@ pub fn Visit.is_second_bow(self) -> Bool {
 }
 
 pub spec fn Visit.is_about_to_bow(self) -> Bool {
-  @stage == :signaling and @stage_age + 1 >= @bow().warning()
+  @stage == :signaling and @stage_age + 1 >= 3 * @bow().beat
 }
 
 // The guest has bowed, and he has yet to bow back.
