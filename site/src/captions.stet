@@ -12,7 +12,7 @@ pub fn caption_for(visit: Visit) -> Text {
   if visit.is_second_bow() { return "Wait for it. She always bows twice." }
   round = round_of(visit.number)
   if hurry_in(round) > 0 {
-    return "The festival is closing, and the guests are counting faster. Toss sooner!"
+    return "The festival is closing, and the guests are counting faster. Start sooner!"
   }
 
   match round {

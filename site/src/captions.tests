@@ -10,7 +10,7 @@ expect caption_at(3, :turning_back) == "Wait for it. She always bows twice."
 expect caption_at(8, :signaling) == "Here is the cook again, with a little less patience."
 expect caption_for(Visit { number: 4, stage: :apology }).starts_with("He has kept the fox waiting")
 
-const closing = "The festival is closing, and the guests are counting faster. Toss sooner!"
+const closing = "The festival is closing, and the guests are counting faster. Start sooner!"
 
 test "from round 8, the caption warns that the guests are counting faster" {
   expect caption_at(turn_of(:monk, 6), :signaling)
