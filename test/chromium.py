@@ -1,4 +1,5 @@
 """Drives the built page in a real Chromium, for what a page test's simulated browser can't do."""
+import contextlib
 import fcntl
 import functools
 import http.server
@@ -210,18 +211,19 @@ class Overloaded(Exception):
 
 
 def check(cases):
-    """Each case is the right answer, a function that plays it in a fresh page, and its arguments."""
+    """Each case is the right answer, a function that plays it in a new browser, and its arguments."""
     failures = 0
-    with Browser() as browser:
-        for expected, play, *arguments in cases:
-            for _ in range(3):
-                browser.open()
-                try:
-                    found = play(browser, *arguments)
-                    break
-                except Overloaded:
-                    found = "a machine that's too busy"
-            if found != expected:
-                print(f"{play.__name__}{tuple(arguments)}: expected {expected!r}, found {found!r}")
-                failures += 1
+    for expected, play, *arguments in cases:
+        found = outcome(play, arguments)
+        if found != expected:
+            print(f"{play.__name__}{tuple(arguments)}: expected {expected!r}, found {found!r}")
+            failures += 1
     sys.exit(1 if failures else 0)
+
+
+def outcome(play, arguments):
+    for _ in range(3):
+        with Browser() as browser, contextlib.suppress(Overloaded):
+            browser.open()
+            return play(browser, *arguments)
+    return "a machine that's too busy"
