@@ -2,6 +2,7 @@
 import icons { Icon }
 import widgets/shortcuts { Command }
 import ./captions { account_of, caption_for, caption_for_try }
+import ./key_times { key_time, note_key_times }
 import ./play { BrowserWindowEvents, WindowEvents }
 import ./rules/practice { is_clean_try }
 import ./rules/timeline { to_micros }
@@ -65,7 +66,12 @@ fn verdict_on_try() -> Text {
 }
 
 view Page() {
-  <main class="dark" on.keydown={press_key(event)} on.keyup={release_key(event)}>
+  <main
+    class="dark"
+    on.mount={note_key_times()}
+    on.keydown={press_key(event)}
+    on.keyup={release_key(event)}
+  >
     <h1 class="sr-only">"The Very Polite Kappa"</h1>
     <Stage/>
     if play.phase == :picking { <StampCard/> }
@@ -88,13 +94,10 @@ fn is_game_key(event: KeyEvent) -> Bool {
 fn press_key(event: KeyEvent) {
   if is_game_key(event) { event.prevent_default() }
   if event.repeat { return }
-  if is_game_key(event) {
-    play.press(:keyboard(event.key), to_micros(event.time_stamp))
-  }
-
+  if is_game_key(event) { play.press(:keyboard(event.key), key_time(event)) }
   shortcut = @listener.press(event, commands) else return
   match shortcut {
-    :pause => play.toggle_pause(to_micros(event.time_stamp))
+    :pause => play.toggle_pause(key_time(event))
     :mute => saved.toggle_sound()
   }
 }
@@ -102,7 +105,7 @@ fn press_key(event: KeyEvent) {
 fn release_key(event: KeyEvent) {
   if not is_game_key(event) { return }
   event.prevent_default()
-  play.release(:keyboard(event.key), to_micros(event.time_stamp))
+  play.release(:keyboard(event.key), key_time(event))
 }
 
 // The whole stage is the button. With a handler for moves, it hears a release outside its edges
