@@ -189,10 +189,10 @@ class Browser:
         return [(at - self.page_zero, scene) for at, scene in self.evaluate("seen.scenes")
                 if at >= self.page_zero]
 
-    def toss(self, released_at):
+    def toss(self, released_at, stalls=0):
         """Says what came of a press, from a full dish. Only a high toss stays up for two seconds."""
         self.sleep_until(released_at + 2400)
-        self.expect_stalls(0)
+        self.expect_stalls(stalls)
         scene = self.scene()
         has_tossed = any(" 60 in the air" in earlier for _, earlier in self.scenes())
         if not (has_tossed and scene.endswith(" 0 on the ground.")):
