@@ -974,3 +974,75 @@ test "pressing things at random in practice breaks nothing" {
   tab.press("space")
   tab.run_random_steps(30)
 }
+
+// After a delay in milliseconds, a grip goes down or comes up. With none, P is pressed.
+data Fidget { delay: FidgetDelay, grip: Grip? }
+type FidgetDelay = Int where 1 <= it <= 900
+type Fidgets = List<Fidget> where 1 <= it.size <= 8
+
+// Ends with nothing held, and the game not paused.
+fn fidget(tab: BrowserTab, fidgets: [Fidget]) {
+  var down = Set<Grip>()
+  for it in fidgets {
+    wait(Duration.from_ms(it.delay))
+    if it.grip is some(grip) {
+      set_grip(tab, grip, not down.has(grip))
+      if down.has(grip) { down.swap_remove(grip) } else { down.add(grip) }
+    } else {
+      tab.press("p")
+    }
+  }
+
+  for grip in down { set_grip(tab, grip, false) }
+  if fidgets.count(it => it.grip is none) % 2 == 1 { tab.press("p") }
+}
+
+// Gives the frame that's due in this many milliseconds, and waits until then.
+fn next_frame(show: fn(F64), edit now: Int, milliseconds: Int) {
+  now += milliseconds
+  show(F64(now))
+  wait(Duration.from_ms(milliseconds))
+}
+
+// A browser may hand over a stall's presses before the frame that ends it, or after.
+fn stall(show: fn(F64), edit now: Int, length: Int, is_heard_late: Bool, meanwhile: fn() -> Int) {
+  now += length
+  if is_heard_late { show(F64(now)) }
+  taken = meanwhile()
+  if not is_heard_late { show(F64(now)) }
+  wait(Duration.from_ms(length - taken))
+}
+
+// The cook's lamps in round 7, by the milliseconds played. A tick more or less would change them.
+const cooks_lamps = [
+  (600, 0), (1200, 0), (1310, 0), (1320, 1), (1845, 1), (1855, 2), (2380, 2), (2390, 3), (2910, 3),
+]
+
+type SignalMoment = Int where 0 <= it < 8
+
+test "whatever is pressed in a stall, the signal goes on from just where it was" (
+  moment: SignalMoment,
+  fidgets: Fidgets,
+  is_heard_late: Bool,
+) with Frames = ChosenFrames {} {
+  set_time_limit(120s)
+  tab = practice("the cook, round 7")
+  tab.resize(400, 500)
+  tab.press("space")
+  var now = 0, played = 0
+  for i, (time, lamps) in cooks_lamps[..moment + 2] {
+    next_frame(it => Frames.show(it), edit now, time - played)
+    played = time
+    if i < moment { continue }
+    if i == moment {
+      taken = fidgets.sum(it => it.delay)
+      stall(it => Frames.show(it), edit now, max(taken + 50, 710), is_heard_late, () => {
+        fidget(tab, fidgets)
+        taken
+      })
+    }
+
+    expect scene_of(tab) == at_rest and tab.is_enabled("Pause")
+    expect [46, 60, 74].count(x => color_at(tab, x, 128) == :red) == lamps
+  }
+}
