@@ -386,36 +386,27 @@ test "a key that's let go in another window doesn't stick, even if the game was 
   expect scene_of(tab) == under_a_toss
 }
 
-type NoFrames {}
-
-NoFrames is Frames {
-  fn next(self) -> Frames.next { :canceled }
+// A dip of over 283 ms gives a high toss, and no other stays up for two seconds. The dip ended less
+// than half a second after the latest frame.
+fn is_toss_high(tab: BrowserTab, show: fn(F64), latest_frame: Int = 0) -> Bool {
+  var now = latest_frame
+  show_frames(show, edit now, 2500)
+  scene_of(tab) == under_a_toss
 }
 
-// A dip of over 283 ms gives a high toss, and no other stays up for two seconds. With no frames,
-// only a press moves the night on.
-fn is_toss_high(tab: BrowserTab) -> Bool {
-  for _ in 0..4 {
-    wait(500ms)
-    tab.key_down("space")
-    if not scene_of(tab).contains(" 60 in the air") { return false }
-    tab.key_up("space")
-  }
-
-  true
-}
-
-test "a dip goes by the times of its key or finger, and not by frames" with Frames = NoFrames {} {
+test "a dip goes by the times of its key or finger, and not by frames"
+    with Frames = ChosenFrames {} {
   (grip, length) = (each(Grip.space, :finger), each(280ms, 286ms))
   tab = begin()
   wait(50ms)
   set_grip(tab, grip, true)
   wait(length)
   set_grip(tab, grip, false)
-  expect scene_of(tab).contains(" 60 in the air") and is_toss_high(tab) == (length > 283ms)
+  expect scene_of(tab).contains(" 60 in the air")
+  expect is_toss_high(tab, time => Frames.show(time)) == (length > 283ms)
 }
 
-test "a dip that's paused between frames still clears the lanterns" with Frames = NoFrames {} {
+test "a dip that's paused between frames still clears the lanterns" with Frames = ChosenFrames {} {
   tab = begin()
   tab.key_down("space")
   wait(15ms)
@@ -423,12 +414,12 @@ test "a dip that's paused between frames still clears the lanterns" with Frames 
   tab.press("p")
   wait(275ms)
   tab.key_up("space")
-  expect is_toss_high(tab)
+  expect is_toss_high(tab, time => Frames.show(time))
 }
 
 type Interruption = key | button | leaving
 
-test "a dip is as long as its two parts, however it's paused" with Frames = NoFrames {} {
+test "a dip is as long as its two parts, however it's paused" with Frames = ChosenFrames {} {
   interruption = each(Interruption.key, :button, :leaving)
   (before, after) = each((40ms, 246ms), (170ms, 116ms), (170ms, 110ms))
   tab = begin()
@@ -440,22 +431,23 @@ test "a dip is as long as its two parts, however it's paused" with Frames = NoFr
     :leaving => tab.hide()
   }
 
-  wait(600ms)
+  var now = before.ms()
+  for _ in 0..2 { next_frame(time => Frames.show(time), edit now, 300) }
   if interruption == :leaving { tab.show() }
   tab.key_up("space")
   hold_space(tab, after)
-  expect is_toss_high(tab) == (before + after > 283ms)
+  expect is_toss_high(tab, time => Frames.show(time), latest_frame: now) == (before + after > 283ms)
 }
 
-test "a night that runs dry just before a pause still ends" with Frames = NoFrames {} {
+test "a night that runs dry just before a pause still ends" with Frames = ChosenFrames {} {
   tab = begin()
   tab.key_down("space")
-  for _ in 0..8 {
-    wait(500ms)
-    tab.press("p")
-    tab.press("p")
-  }
-
+  var now = 0
+  show_frames(time => Frames.show(time), edit now, 3500)
+  expect scene_of(tab) != dry
+  wait(500ms)
+  tab.press("p")
+  tab.press("p")
   expect scene_of(tab) == dry and caption_of(tab).starts_with("He returned 0 bows")
 }
 
@@ -975,28 +967,6 @@ test "pressing things at random in practice breaks nothing" {
   tab.run_random_steps(30)
 }
 
-// After a delay in milliseconds, a grip goes down or comes up. With none, P is pressed.
-data Fidget { delay: FidgetDelay, grip: Grip? }
-type FidgetDelay = Int where 1 <= it <= 900
-type Fidgets = List<Fidget> where 1 <= it.size <= 8
-
-// Ends with nothing held, and the game not paused.
-fn fidget(tab: BrowserTab, fidgets: [Fidget]) {
-  var down = Set<Grip>()
-  for it in fidgets {
-    wait(Duration.from_ms(it.delay))
-    if it.grip is some(grip) {
-      set_grip(tab, grip, not down.has(grip))
-      if down.has(grip) { down.swap_remove(grip) } else { down.add(grip) }
-    } else {
-      tab.press("p")
-    }
-  }
-
-  for grip in down { set_grip(tab, grip, false) }
-  if fidgets.count(it => it.grip is none) % 2 == 1 { tab.press("p") }
-}
-
 // Gives the frame that's due in this many milliseconds, and waits until then.
 fn next_frame(show: fn(F64), edit now: Int, milliseconds: Int) {
   now += milliseconds
@@ -1004,14 +974,53 @@ fn next_frame(show: fn(F64), edit now: Int, milliseconds: Int) {
   wait(Duration.from_ms(milliseconds))
 }
 
-// A browser may hand over a stall's presses before the frame that ends it, or after.
-fn stall(show: fn(F64), edit now: Int, length: Int, is_heard_late: Bool, meanwhile: fn() -> Int) {
-  now += length
-  if is_heard_late { show(F64(now)) }
-  taken = meanwhile()
-  if not is_heard_late { show(F64(now)) }
-  wait(Duration.from_ms(length - taken))
+type Move = down(Grip) | up(Grip) | pause
+
+// Each move comes that many milliseconds into the stall. A browser may hand them over before the
+// frame that ends it, or after.
+data Stall { length: Int, is_heard_late: Bool, moves: List<(Int, Move)> }
+
+fn freeze(tab: BrowserTab, show: fn(F64), edit now: Int, stall: Stall) {
+  now += stall.length
+  if stall.is_heard_late { show(F64(now)) }
+  var elapsed = 0
+  for (time, move) in stall.moves {
+    wait(Duration.from_ms(time - elapsed))
+    elapsed = time
+    match move {
+      :down(grip) => set_grip(tab, grip, true)
+      :up(grip) => set_grip(tab, grip, false)
+      :pause => tab.press("p")
+    }
+  }
+
+  if not stall.is_heard_late { show(F64(now)) }
+  wait(Duration.from_ms(stall.length - elapsed))
 }
+
+// After a delay, a grip goes down or comes up. With none, P is pressed.
+type Fidgets = List<(FidgetDelay, Grip?)> where 1 <= it.size <= 8
+type FidgetDelay = Int where 1 <= it <= 900
+
+// It ends with nothing held, and the game not paused.
+fn stall_with(fidgets: Fidgets, is_heard_late: Bool) -> Stall {
+  var moves = List<(Int, Move)>(), down = Set<Grip>(), time = 0
+  for (delay, choice) in fidgets {
+    time += delay
+    if choice is some(grip) {
+      moves.push((time, if down.has(grip) { :up(grip) } else { :down(grip) }))
+      if down.has(grip) { down.swap_remove(grip) } else { down.add(grip) }
+    } else {
+      moves.push((time, :pause))
+    }
+  }
+
+  for grip in down { moves.push((time, :up(grip))) }
+  if moves.count(it => it.1 == :pause) % 2 == 1 { moves.push((time, :pause)) }
+  Stall { length: max(time + 50, 710), is_heard_late, moves }
+}
+
+fn lamps_lit(tab: BrowserTab) -> Int { [46, 60, 74].count(x => color_at(tab, x, 128) == :red) }
 
 // The cook's lamps in round 7, by the milliseconds played. A tick more or less would change them.
 const cooks_lamps = [
@@ -1035,14 +1044,108 @@ test "whatever is pressed in a stall, the signal goes on from just where it was"
     played = time
     if i < moment { continue }
     if i == moment {
-      taken = fidgets.sum(it => it.delay)
-      stall(it => Frames.show(it), edit now, max(taken + 50, 710), is_heard_late, () => {
-        fidget(tab, fidgets)
-        taken
-      })
+      freeze(tab, it => Frames.show(it), edit now, stall_with(fidgets, is_heard_late))
     }
 
     expect scene_of(tab) == at_rest and tab.is_enabled("Pause")
-    expect [46, 60, 74].count(x => color_at(tab, x, 128) == :red) == lamps
+    expect lamps_lit(tab) == lamps
   }
+}
+
+test "a press that outlasts a stall counts from when the page moves again"
+    with Frames = ChosenFrames {} {
+  set_time_limit(120s)
+  (into_stall, is_heard_late, length) = (each(100, 1500), each(false, true), each(280ms, 286ms))
+  tab = begin_with_record(none)
+  var now = 0
+  freeze(tab, it => Frames.show(it), edit now, Stall {
+    length: 2000,
+    is_heard_late,
+    moves: [(into_stall, :down(:space))],
+  })
+
+  expect scene_of(tab) == dipping
+  wait(length)
+  tab.key_up("space")
+  expect is_toss_high(tab, it => Frames.show(it), latest_frame: now) == (length > 283ms)
+}
+
+test "a release in a stall gives its own toss, though another key is pressed across it"
+    with Frames = ChosenFrames {} {
+  set_time_limit(120s)
+  (is_heard_late, rest_of_dip) = (each(false, true), each(20, 26))
+  tab = begin_with_record(none)
+  tab.key_down("space")
+  var now = 0
+  next_frame(it => Frames.show(it), edit now, 260)
+  freeze(tab, it => Frames.show(it), edit now, Stall {
+    length: 2000,
+    is_heard_late,
+    moves: [(10, :down(:arrow)), (rest_of_dip, :up(:space)), (1000, :up(:arrow))],
+  })
+
+  expect is_toss_high(tab, it => Frames.show(it), latest_frame: now) == (rest_of_dip == 26)
+}
+
+test "the rest of a stall isn't played after a release, however little is left"
+    with Frames = ChosenFrames {} {
+  tab = practice("the cook, round 7")
+  tab.resize(400, 500)
+  tab.press("space")
+  var now = 0
+  show_frames(it => Frames.show(it), edit now, 1500)
+  tab.key_down("space")
+  next_frame(it => Frames.show(it), edit now, 50)
+  freeze(tab, it => Frames.show(it), edit now, Stall {
+    length: 750,
+    is_heard_late: each(false, true),
+    moves: [(100, :up(:space))],
+  })
+
+  next_frame(it => Frames.show(it), edit now, 50)
+  expect scene_of(tab) == under_a_toss and lamps_lit(tab) == 1
+}
+
+test "in a stall, P still pauses, and only a press that outlasts it ends the pause"
+    with Frames = ChosenFrames {} {
+  set_time_limit(120s)
+  (is_heard_late, lets_go) = (each(false, true), each(false, true))
+  moves: List<(Int, Move)> = [(100, :pause), (200, :down(:space)), (300, :up(:space))]
+  tab = begin_with_record(none)
+  var now = 0
+  freeze(tab, it => Frames.show(it), edit now, Stall {
+    length: 1000,
+    is_heard_late,
+    moves: moves[..if lets_go { 3 } else { 2 }],
+  })
+
+  expect tab.is_visible("Resume") == lets_go and scene_of(tab) == at_rest
+}
+
+test "a press in a stall still begins a night, and the next one does nothing"
+    with Frames = ChosenFrames {} {
+  tab = open_with_record(none)
+  var now = 0
+  freeze(tab, it => Frames.show(it), edit now, Stall {
+    length: 2000,
+    is_heard_late: each(false, true),
+    moves: [(500, :down(:space)), (600, :up(:space)), (1100, :down(:space)), (1200, :up(:space))],
+  })
+
+  expect tab.is_enabled("Pause") and scene_of(tab) == at_rest
+}
+
+test "a night that runs dry just before a release in a stall still ends"
+    with Frames = ChosenFrames {} {
+  tab = begin_with_record(none)
+  tab.key_down("space")
+  var now = 0
+  show_frames(it => Frames.show(it), edit now, 3500)
+  freeze(tab, it => Frames.show(it), edit now, Stall {
+    length: 2500,
+    is_heard_late: each(false, true),
+    moves: [(100, :down(:arrow)), (500, :up(:space)), (2000, :up(:arrow))],
+  })
+
+  expect caption_of(tab).starts_with("He returned 0 bows")
 }

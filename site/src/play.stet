@@ -6,6 +6,7 @@ import ./rules/events { Event }
 import ./rules/game { Game }
 import ./rules/night { Night }
 import ./rules/practice { Lesson, Practice }
+import ./rules/stalls { Control, Gap, Input, Pictures, Wait }
 import ./rules/timeline { Micros, Timeline, ticks_in, to_micros }
 import ./saved
 import ./sound
@@ -23,9 +24,6 @@ pub type Phase =
   // A try's verdict is showing, but a press that's heard late could still take it back.
   | judging
   | judged
-
-// Keys and fingers all work the same button, which is down while any of them is.
-pub type Control = keyboard(Text) | pointer(Int)
 
 pub var phase = Phase.title
 pub var timeline = demonstration(0)
@@ -51,6 +49,9 @@ pub var clock = 0
 
 var held = Set<Control>()
 
+var pictures = Pictures()
+var wait: Wait? = none
+
 // What this night last offered for the record.
 var saved_applause: Int? = none
 
@@ -61,8 +62,17 @@ tested claim if @phase is :playing | :judging and not @is_showing {
 
 tested claim (@phase is :ending | :over | :judging | :judged) == @timeline.game.night.is_over()
 
-pub fn advance_to(time: Micros) {
+fn now() -> Micros { to_micros(window.performance.now()) }
+
+pub fn advance_to(frame: Micros) {
+  gap = @pictures.add(frame, now())
+  if gap.is_stall() {
+    prepare_to_wait(gap)
+    wait_through(gap)
+  }
+
   if @phase == :paused { return }
+  time = gap.to
   @clock = ticks_in(time)
   if @phase == :title { demonstrate(time) }
   if @is_showing {
@@ -88,8 +98,51 @@ fn demonstrate(time: Micros) {
   if @timeline.game.night.is_over() { @timeline = demonstration(time) }
 }
 
+// Returns whether this is known to have come in a stall, in a night or a try. If so, it has been
+// dealt with.
+fn is_in_stall(input: Input, time: Micros) -> Bool {
+  gap = @pictures.gap_at(time, now()) else {
+    @wait = none
+    return false
+  }
+
+  prepare_to_wait(gap)
+  if edit @wait is some(wait) { wait.hear(input, time) } else { return false }
+  if gap.is_stall() { wait_through(gap) }
+  gap.is_stall()
+}
+
+fn prepare_to_wait(gap: Gap) {
+  if @wait?.since == gap.from { return }
+  @wait = if @phase is :playing | :paused {
+    Wait(gap.from, @timeline, @held, @phase == :paused)
+  } else {
+    none
+  }
+}
+
+// A stall's presses may be heard after its end, so this starts again from the wait for each one.
+fn wait_through(stall: Gap) {
+  events = if edit @wait is some(wait) { wait.take_events() } else { return }
+  waited = copy @wait else return
+  @held = waited.held
+
+  // A night's end isn't taken back, and nor is a try that has been judged.
+  if @phase is not :playing | :paused | :judging { return }
+  @timeline = waited.timeline
+  @phase = if waited.is_paused { :paused } else { :playing }
+  follow(events)
+  if @phase == :playing { resume(max(stall.to, @timeline.latest_time)) }
+  if not stall.has_ended { return }
+  for control in waited.put_off { begin_press(control, stall.to) }
+}
+
 pub fn press(control: Control, time: Micros) {
   sound.wake()
+  if not is_in_stall(:press(control), time) { begin_press(control, time) }
+}
+
+fn begin_press(control: Control, time: Micros) {
   match @phase {
     :title | :over => begin_night(time)
     :playing if @is_showing => {}
@@ -100,7 +153,7 @@ pub fn press(control: Control, time: Micros) {
     :ready | :judging | :judged => press_between_tries(control, time)
     :paused => {
       // If the pause broke off a press, this one carries it on.
-      if @timeline.is_held { @held.add(control) }
+      if @timeline.is_held and not @is_showing { @held.add(control) }
       resume(time)
     }
     :ending | :picking => {}
@@ -118,6 +171,7 @@ fn press_between_tries(control: Control, time: Micros) {
 
 pub fn release(control: Control, time: Micros) {
   sound.wake()
+  if is_in_stall(:release(control), time) { return }
   @held.swap_remove(control)
   if @is_showing { return }
   if @phase is :playing | :judging and @held.is_empty() {
@@ -126,6 +180,7 @@ pub fn release(control: Control, time: Micros) {
 }
 
 pub fn toggle_pause(time: Micros) {
+  if is_in_stall(:toggle_pause, time) { return }
   if @phase == :paused { resume(time) } else { pause(time) }
 }
 
@@ -162,6 +217,7 @@ fn begin_night(time: Micros) {
 fn begin(game: Game, phase: Phase, time: Micros) {
   @timeline = Timeline(game, time)
   @held = Set()
+  @wait = none
   @is_showing = false
   @phase = phase
 }
@@ -196,7 +252,7 @@ pub BrowserWindowEvents is WindowEvents {
 task pause_when_left {
   loop {
     match await WindowEvents.wait_for(["blur", "visibilitychange", "pagehide"]) {
-      :heard => leave(to_micros(window.performance.now()))
+      :heard => leave(now())
       :canceled => return
       else => panic("the browser can't report leaving the window")
     }
@@ -204,8 +260,11 @@ task pause_when_left {
 }
 
 fn leave(time: Micros) {
-  pause(time)
+  if not is_in_stall(:leave, time) { pause(time) }
   @held = Set()
+
+  // A hidden page draws nothing, but that mustn't take back what's saved here.
+  @wait = none
 
   // The page may never run again. Frames don't save, since a late press can undo what they earn.
   if @phase == :paused { _ = save_applause() }

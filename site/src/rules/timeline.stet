@@ -23,7 +23,7 @@ pub fn to_micros(milliseconds: F64) -> Micros {
 pub fn ticks_in(time: Micros) -> Int { time * ticks_per_second / micros_per_second }
 
 // If the page stalls for longer than this, the game waits for it.
-const longest_gap = 700_000
+pub const longest_gap = 700_000
 
 // A stall or a pause, which isn't played.
 data Skip { from: Micros, to: Micros }
@@ -35,7 +35,7 @@ pub type Timeline {
   changed_at: Micros,
   ticks_since_change: Int = 0,
   skips_since_change: List<Skip> = [],
-  latest_time: Micros,
+  pub readonly latest_time: Micros,
 }
   // Wherever the frames fell, the night has had the button as it is, on every tick since it
   // changed.

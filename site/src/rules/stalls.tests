@@ -1,0 +1,39 @@
+import ./game { Game }
+
+test "a stall is over 0.7 seconds between pictures, whatever time a late frame gives" {
+  length = each(700_000, 700_100)
+  var pictures = Pictures()
+  _ = pictures.add(16_000, 18_000)
+  gap = pictures.add(32_000, 16_000 + length)
+  expect gap == Gap { from: 16_000, to: 16_000 + length, has_ended: true }
+  expect (pictures.gap_at(400_000, 800_000) == gap) == (length > 700_000)
+  expect pictures.gap_at(16_000, 800_000) is none
+}
+
+test "two hitches in a row aren't taken for a stall" {
+  var pictures = Pictures(), timeline = Timeline(Game {}, 0)
+  for (frame, now) in [(16_000, 400_000), (800_000, 802_000)] {
+    _ = timeline.advance_to(pictures.add(frame, now).to)
+  }
+
+  expect timeline.game.night.now == 1 + 802 * 60 / 1000
+}
+
+type IntoStall = Int where 1 <= it <= 3_000_000
+
+test "letting go of an earlier press is just as it would be with nothing else pressed" (
+  others: List<(Bool, u8)>,
+  time: IntoStall,
+) {
+  var timeline = Timeline(Game {}, 0)
+  _ = timeline.set_button(true, 0)
+  _ = timeline.advance_to(200_000)
+  var wait = Wait(200_000, timeline, Set.of([Control.keyboard(" ")]), false)
+  for (is_down, id) in others {
+    wait.hear(if is_down { :press(:pointer(id)) } else { :release(:pointer(id)) }, 200_001)
+  }
+
+  wait.hear(:release(:keyboard(" ")), 200_000 + time)
+  expect wait.take_events() == timeline.set_button(false, 200_000 + time)
+  expect wait.timeline == timeline
+}
