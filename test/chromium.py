@@ -87,6 +87,12 @@ class Browser:
         os.close(self.requests)
         os.close(self.replies)
 
+    def crash(self, after):
+        time.sleep(after)
+        self.kill()
+        self.launch()
+        self.open()
+
     def send(self, method, **params):
         self.latest_id += 1
         request = {"id": self.latest_id, "method": method, "params": params}
@@ -198,6 +204,14 @@ class Browser:
         if not (has_tossed and scene.endswith(" 0 on the ground.")):
             return scene
         return "high" if " 60 in the air" in scene else "low"
+
+    def pour_dry(self, at):
+        """Returns the tally's caption, from its applause on."""
+        self.change("space", True, at)
+        self.wait_until("document.querySelector('[role=status]').textContent.includes('He returned')")
+        self.change("space", False, (time.time() - self.zero) * 1000)
+        self.expect_stalls(0)
+        return self.caption().split(", for ")[1]
 
     def expect_stalls(self, count):
         times = [at for at in self.evaluate("[...seen.pictures, performance.now()]")

@@ -607,6 +607,29 @@ test "a tie counts even if this tab never heard of it" {
   expect finish(tab) == "10 applause. Your best is 10."
 }
 
+// A crash may take what's in any area but :unsent.
+test "a crash never lowers the record, however it was saved and whichever release set it" {
+  set_time_limit(120s)
+  (before, best) = each((none, 10), (some("5"), 10), (some("500"), 500))
+  tab = begin_with_record(before)
+  nod_to_child(tab)
+  match each("ending", "looking away", "reloading") {
+    "ending" => _ = finish(tab)
+    "looking away" => look_away(tab)
+    else => tab.reload()
+  }
+
+  tab.close()
+  reopened = open_blank_tab()
+  for key in ["best-applause", "tied-applause"] { reopened.store(:local, key, none) }
+  reopened.resize(216, 400)
+  reopened.visit("/")
+  reopened.set_frame_rate(2)
+  reopened.press("space")
+  nod_to_child(reopened)
+  expect finish(reopened) == "10 applause. Your best is {best}."
+}
+
 // Gives just the frames that a test asks for. If one is ahead of the clock, the next press is late.
 shared type ChosenFrames { time: F64? = none }
 
