@@ -607,7 +607,7 @@ test "a tie counts even if this tab never heard of it" {
   expect finish(tab) == "10 applause. Your best is 10."
 }
 
-// A crash may take what's in any area but :unsent.
+// A crash may take all that's in the area :local.
 test "a crash never lowers the record, however it was saved and whichever release set it" {
   set_time_limit(120s)
   (before, best) = each((none, 10), (some("5"), 10), (some("500"), 500))
@@ -866,6 +866,16 @@ test "two tabs each earn a stamp, and both keep both" {
     tab.reload()
     expect stamps_in(tab) == ["the child, round 1", "the fox, round 3"]
   }
+}
+
+test "the record and the stamps from an earlier release stay" {
+  tab = open_with_record("500")
+  tab.store(:unsent, "stamps", `[{"guest":"cook","round":1},{"guest":"monk","round":5}]`)
+  tab.reload()
+  tab.press("space")
+  nod_to_child(tab)
+  expect finish(tab) == "10 applause. Your best is 500."
+  expect stamps_in(tab) == ["the cook, round 1", "the monk, round 5"]
 }
 
 test "picking again or leaving practice starts the count again" {

@@ -1,5 +1,6 @@
 // What the browser remembers from one visit to the next.
 import storage
+import ./backup
 import ./rules/game { Game }
 import ./rules/practice { Lesson, Practice }
 import ./rules/record { Record }
@@ -16,6 +17,14 @@ live stamp_card = storage.slot("stamps", List<Lesson>(), area: :unsent)
 pub live stamps = @stamp_card.value
 pub live best_applause = @best.value
 pub live is_muted = @muted.value
+
+// This also backs up a record from an earlier release.
+task restore_record {
+  backed_up = await backup.open() catch _ { return }
+  @best.read_again()
+  if backed_up > @best.value { @best.change(it => it = max(it, backed_up)) }
+  if backed_up < @best.value { backup.add(@best.value) }
+}
 
 // Returns whether this night beats every other. `earlier` is what it saved last.
 pub fn record_applause(game: Game, earlier: Int?) -> Bool {
@@ -34,6 +43,7 @@ pub fn record_applause(game: Game, earlier: Int?) -> Bool {
     (latest, beats_the_rest)
   })
 
+  backup.add(record.applause)
   if record.is_tied and record.applause != tied_at { @tied.set(record.applause) }
   is_best
 }
