@@ -30,6 +30,7 @@ new MutationObserver(changes => {
 KEYS = {"space": (" ", "Space", 32), "down": ("ArrowDown", "ArrowDown", 40), "p": ("p", "KeyP", 80)}
 MOUSE_BUTTONS = {"left": 1, "right": 2, "middle": 4}
 PICTURE = {"x": 100, "y": 100}
+CAPTION = {"x": 5, "y": 495}
 
 
 def find_chromium():
