@@ -1,4 +1,5 @@
 // The Very Polite Kappa, a festival game for one button.
+import browser
 import icons { Icon }
 import widgets/shortcuts { Command }
 import ./captions { account_of, caption_for, caption_for_try }
@@ -116,7 +117,7 @@ view Stage() {
     on.pointerdown={
       if event.button == 0 { play.press(:pointer(event.id), to_micros(event.time_stamp)) }
     }
-    on.pointermove={}
+    on.pointermove={follow_left_button(event)}
     on.pointerup={play.release(:pointer(event.id), to_micros(event.time_stamp))}
     on.pointercancel={play.release(:pointer(event.id), to_micros(event.time_stamp))}
     on.contextmenu.prevent={}
@@ -128,6 +129,23 @@ view Stage() {
       </div>
     }
   </div>
+}
+
+// While another mouse button is down, the browser reports a change in the left one as a move.
+fn follow_left_button(event: PointerEvent) {
+  if event.button != 0 { return }
+  mouse = browser.event_of(event.handle)?.as<MouseEvent>() else return
+  (is_left_down, is_another_down) = (mouse.buttons % 2 == 1, mouse.buttons > 1)
+  if not is_another_down { return }
+  if is_left_down {
+    play.press(:pointer(event.id), to_micros(event.time_stamp))
+
+    // The other may have gone down outside the stage. This fails if they're all up again by now.
+    target = mouse.target_element else return
+    target.set_pointer_capture(event.id) catch _ {}
+  } else {
+    play.release(:pointer(event.id), to_micros(event.time_stamp))
+  }
 }
 
 table pad_label(phase: play.Phase) -> Str? {
