@@ -754,6 +754,13 @@ test "the keyboard alone can pick, pick again and go back to the title" {
   expect caption_of(tab).starts_with("A child needs only a nod.") and not tab.is_visible("Practice")
 }
 
+test "practice gives the child her own advice" {
+  tab = practice("the child, round {each(3, 4)}")
+  tab.press("space")
+  wait(2s)
+  expect caption_of(tab) == "Practice: The child still needs only a nod, but she won't wait long."
+}
+
 test "the tally offers practice, even in its first moment" {
   tab = begin_with_record(none)
   hold_space(tab, each(4s, 6s))

@@ -36,3 +36,22 @@ test "a try's caption suits its round, and says nothing of applause or of the ne
   expect not caption.contains("applause") and caption.contains("third lamp") == (number == 1)
   expect caption != closing and caption_for_try(number, Visit { number: number + 1 }) == caption
 }
+
+test "in rounds 3 and 4, the child still needs only a nod" {
+  visit = model_game(turn_of(:child, each(2, 3)), :signaling).night.visit
+  advice = "The child still needs only a nod, but she won't wait long."
+  expect caption_for(visit) == advice and caption_for_try(visit.number, visit) == advice
+  expect caption_for(Visit { ..visit, stage: each(Stage.slighted, :apology) })
+    == "He has kept the child waiting, and can't help bowing in apology."
+}
+
+expect caption_at(turn_of(:cook, 2), :signaling)
+  == "Bows get longer as the night goes on. Toss before the cook bows."
+
+expect caption_at(turn_of(:child, 1), :signaling)
+  == "Here is the child again, with a little less patience."
+
+expect caption_at(turn_of(:child, 4), :signaling)
+  == "It's late, and the child will hardly wait. Be down as the bow comes."
+
+expect caption_at(turn_of(:child, 7), :signaling) == closing
