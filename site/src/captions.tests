@@ -1,3 +1,4 @@
+import ./rules/kappa { brim }
 import ./rules/playing { model_game, play, turn_of }
 import ./rules/visit { Stage }
 
@@ -55,3 +56,13 @@ expect caption_at(turn_of(:child, 4), :signaling)
   == "It's late, and the child will hardly wait. Be down as the bow comes."
 
 expect caption_at(turn_of(:child, 7), :signaling) == closing
+
+// Rounds after the twelfth are just like it.
+test "no caption asks for a toss that isn't needed, or calls a bow longer that isn't" {
+  number = each(0..8 * 13)
+  visit = Visit { number, stage: :signaling }
+  first_bow = Visit { number: turn_of(visit.guest(), 0) }.bow()
+  caption = caption_for(visit).lower_ascii()
+  if caption.contains("toss") or caption.contains("dip") { expect visit.bow().depth > brim }
+  if caption.contains("bows get longer") { expect visit.bow().hold > first_bow.hold }
+}
