@@ -183,6 +183,7 @@ class Browser:
 
     def be_busy(self, start, length):
         self.evaluate(f"""setTimeout(() => {{
+          seen.was_late = performance.now() > {self.page_zero + start + 100};
           while (performance.now() < {self.page_zero + start + length});
         }}, {self.page_zero + start} - performance.now())""")
 
@@ -192,16 +193,14 @@ class Browser:
     def caption(self):
         return self.evaluate("document.querySelector('[role=status]').textContent")
 
-    def scenes(self):
-        return [(at - self.page_zero, scene) for at, scene in self.evaluate("seen.scenes")
-                if at >= self.page_zero]
-
     def toss(self, released_at, stalls=0):
         """Says what came of a press, from a full dish. Only a high toss stays up for two seconds."""
         self.sleep_until(released_at + 2400)
         self.expect_stalls(stalls)
-        scene = self.scene()
-        has_tossed = any(" 60 in the air" in earlier for _, earlier in self.scenes())
+        scenes = [scene for at, scene in self.evaluate("seen.scenes")
+                  if 0 <= at - self.page_zero <= released_at + 2400]
+        scene = scenes[-1] if scenes else self.scene()
+        has_tossed = any(" 60 in the air" in earlier for earlier in scenes)
         if not (has_tossed and scene.endswith(" 0 on the ground.")):
             return scene
         return "high" if " 60 in the air" in scene else "low"
@@ -217,12 +216,13 @@ class Browser:
     def expect_stalls(self, count):
         times = [at for at in self.evaluate("[...seen.pictures, performance.now()]")
                  if at > self.page_zero - 100]
-        if sum(later - earlier > 700 for earlier, later in zip(times, times[1:])) > count:
+        stalls = sum(later - earlier > 700 for earlier, later in zip(times, times[1:]))
+        if stalls > count or self.evaluate("seen.was_late"):
             raise Overloaded()
 
 
 class Overloaded(Exception):
-    """The machine stalled the page by itself, so the case wasn't the one that was meant."""
+    """The machine held the page up by itself, so the case wasn't the one that was meant."""
 
 
 def check(cases):
