@@ -43,7 +43,7 @@ pub fn record_applause(game: Game, earlier: Int?) -> Bool {
     (latest, beats_the_rest)
   })
 
-  backup.add(record.applause)
+  if not @best.has_failed { backup.add(record.applause) }
   if record.is_tied and record.applause != tied_at { @tied.set(record.applause) }
   is_best
 }
