@@ -1092,6 +1092,14 @@ test "whatever is pressed in a stall, the signal goes on from just where it was"
   }
 }
 
+test "a tap that's heard before a stall can be told from a hitch is taken back"
+    with Frames = ChosenFrames {} {
+  tab = begin()
+  var now = 0
+  freeze(tab, it => Frames.show(it), edit now, stall_with([(1, Grip.finger)], false))
+  expect scene_of(tab) == at_rest
+}
+
 test "a press that outlasts a stall counts from when the page moves again"
     with Frames = ChosenFrames {} {
   set_time_limit(120s)
