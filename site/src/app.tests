@@ -1,4 +1,13 @@
-import test_tabs { BrowserTab, css, open_blank_tab, open_tab, role, wait }
+import test_tabs { BrowserTab, css, open_blank_tab, wait }
+import ./page_tests/moves {
+  Grip, begin_try, bow_to_cook, clean_for_cook, finish, hold_space, look_away, nod_to_child,
+  play_again, play_try, set_grip, time_of, wait_for_cook,
+}
+import ./page_tests/tabs {
+  account_in, at_rest, begin_night, begin_practice, bowing_beneath, caption_of, color_at, dipping,
+  dry, has_saved_a_stamp, let_go_sooner, open_page, record_of, says_clean, scene_of, stamps_in,
+  under_a_toss,
+}
 import ./art/drops { flight_position }
 import ./art/picture { Color, pixel }
 import ./rules/answer { model_holds }
@@ -7,30 +16,8 @@ import ./rules/playing { hold, rest }
 
 with test_tabs
 
-const at_rest = "The kappa is upright. Drops: 60 in the dish, 0 in the air, 0 on the ground."
-const dipping = "The kappa is dipping. Drops: 60 in the dish, 0 in the air, 0 on the ground."
-const under_a_toss = "The kappa is upright. Drops: 0 in the dish, 60 in the air, 0 on the ground."
-const bowing_beneath = "The kappa is bowing. Drops: 0 in the dish, 60 in the air, 0 on the ground."
-const dry = "The kappa is bowing. Drops: 0 in the dish, 0 in the air, 60 on the ground."
-
-fn scene_of(tab: BrowserTab) -> Text { tab.name_of(css("canvas")) }
-
-// The game doesn't depend on the frame rate, and a low one is quicker to test.
-fn begin() -> BrowserTab {
-  tab = open_tab("/")
-  tab.set_frame_rate(20)
-  tab.press("space")
-  tab
-}
-
-fn hold_space(tab: BrowserTab, time: Duration) {
-  tab.key_down("space")
-  wait(time)
-  tab.key_up("space")
-}
-
 test "a wider window shows more of the festival" {
-  tab = open_tab("/")
+  tab = open_page()
   tab.resize(1800, 500)
   wait(100ms)
   expect tab.attribute(css("canvas"), "width") == "640"
@@ -41,8 +28,7 @@ test "a wider window shows more of the festival" {
 }
 
 test "the title shows how it's done, and the press that begins the night doesn't bend him" {
-  tab = open_tab("/")
-  tab.set_frame_rate(20)
+  tab = open_page()
 
   // The cook bows from tick 176 to tick 190.
   wait(3100ms)
@@ -53,7 +39,7 @@ test "the title shows how it's done, and the press that begins the night doesn't
 }
 
 test "a dip of the space bar tosses the water, however often the key repeats" {
-  tab = begin()
+  tab = begin_night()
   tab.key_down("space")
   wait(200ms)
   tab.key_repeat("space")
@@ -66,7 +52,7 @@ test "a dip of the space bar tosses the water, however often the key repeats" {
 }
 
 test "a mouse that's let go outside the picture still tosses" {
-  tab = begin()
+  tab = begin_night()
   tab.point_at(css("canvas"), 300.0, 300.0)
   tab.pointer_down()
   wait(200ms)
@@ -77,7 +63,7 @@ test "a mouse that's let go outside the picture still tosses" {
 }
 
 test "he stays bent while any finger is down, and rises if the touch is interrupted" {
-  tab = begin()
+  tab = begin_night()
   tab.finger_down(css("canvas"), 100.0, 100.0)
   tab.finger_down(css("canvas"), 200.0, 100.0, finger: 2)
   tab.finger_up()
@@ -89,7 +75,7 @@ test "he stays bent while any finger is down, and rises if the touch is interrup
 }
 
 test "a pause holds the water in the air, and the press that ends it isn't a dip" {
-  tab = begin()
+  tab = begin_night()
   hold_space(tab, 200ms)
   wait(500ms)
   tab.click("Pause")
@@ -103,7 +89,7 @@ test "a pause holds the water in the air, and the press that ends it isn't a dip
 }
 
 test "P and Escape pause and resume" {
-  tab = begin()
+  tab = begin_night()
   tab.press("p")
   expect tab.is_visible("Resume")
   tab.press("escape")
@@ -111,7 +97,7 @@ test "P and Escape pause and resume" {
 }
 
 test "leaving the tab during a bow pauses, and the next press carries the bow on" {
-  tab = begin()
+  tab = begin_night()
   hold_space(tab, 350ms)
   tab.key_down("space")
   wait(600ms)
@@ -129,7 +115,7 @@ test "leaving the tab during a bow pauses, and the next press carries the bow on
 }
 
 test "the night ends when the dish is dry, and a hasty press doesn't start another" {
-  tab = begin()
+  tab = begin_night()
   hold_space(tab, 4s)
   tab.press("space")
   expect scene_of(tab) == dry and tab.is_disabled("Pause")
@@ -138,23 +124,15 @@ test "the night ends when the dish is dry, and a hasty press doesn't start anoth
   expect scene_of(tab) == at_rest and tab.is_enabled("Pause")
 }
 
-fn caption_of(tab: BrowserTab) -> Text { tab.texts(role(:status)).join("") }
-
 test "a player who does as the captions say earns applause, and the best night is remembered" {
   set_time_limit(120s)
-  tab = begin()
+  tab = begin_night()
   tab.set_frame_rate(5)
   expect caption_of(tab).starts_with("A child needs only a nod.")
-  wait(3s)
-  hold_space(tab, 100ms)
-
-  // This is when the cook's third lamp lights.
-  wait(3100ms)
+  nod_to_child(tab)
+  wait_for_cook()
   expect caption_of(tab).starts_with("On the third lamp, press")
-  hold_space(tab, 200ms)
-  wait(150ms)
-  hold_space(tab, 800ms)
-  wait(1200ms)
+  bow_to_cook(tab)
   expect scene_of(tab) == at_rest
 
   hold_space(tab, 4s)
@@ -165,8 +143,7 @@ test "a player who does as the captions say earns applause, and the best night i
   expect caption_of(tab) == "He returned 0 bows, for 0 applause. Your best is 30."
 
   // Pouring the dish out as the child bows earns a little, but no record.
-  wait(1200ms)
-  tab.press("space")
+  play_again(tab)
   wait(2s)
   hold_space(tab, 4s)
   expect caption_of(tab) == "He returned 1 bow, for 10 applause. Your best is 30."
@@ -174,18 +151,14 @@ test "a player who does as the captions say earns applause, and the best night i
 
 test "the space bar can answer every guest without a spill, up to the end of the hardest round" {
   set_time_limit(8m)
-  tab = begin()
-  tab.set_frame_rate(2)
-  tab.resize(216, 400)
+  tab = begin_night(:tiny)
 
   // This night is played alongside the page's, to say when to press.
   var night = Night()
   while night.visit.number < 12 * 8 {
     (is_held, since) = (model_holds(night.visit), night.now)
     while model_holds(night.visit) == is_held { night.step(is_held) }
-
-    // This ends in the middle of the last tick.
-    time = Duration.from_ms((night.now - since) * 1000 / 60 - 8)
+    time = time_of(night.now - since)
     if is_held { hold_space(tab, time) } else { wait(time) }
     if night.visit.guest() == :mayor and night.visit.stage == :signaling {
       expect caption_of(tab).starts_with("The festival is closing") == (night.visit.number >= 7 * 8)
@@ -204,7 +177,7 @@ test "the space bar can answer every guest without a spill, up to the end of the
 }
 
 test "muting is remembered, and Space still bends him after a click on Mute" {
-  tab = begin()
+  tab = begin_night()
   tab.click("Mute")
   hold_space(tab, 200ms)
   wait(500ms)
@@ -215,22 +188,12 @@ test "muting is remembered, and Space still bends him after a click on Mute" {
   expect tab.is_visible("Mute")
 }
 
-// The canvas's color at a point of the picture, which has to be one of the eight.
-fn color_at(tab: BrowserTab, x: Int, y: Int) -> Color {
-  box = tab.bounding_box(css("canvas"))
-  scale = box.height / 270.0
-  seen = tab.color_at(css("canvas"), box.width / 2.0 + scale * F64(x), scale * (F64(y) + 0.5))
-  Color.all.first_where(
-    color => (color.r, color.g, color.b, 255) == (seen.r, seen.g, seen.b, seen.a)
-  ) else panic("the canvas has a ninth color")
-}
-
 fn dish_deck_and_card(tab: BrowserTab) -> List<Color> {
   [color_at(tab, -54, 171), color_at(tab, -24, 248), color_at(tab, -70, 130)]
 }
 
 test "the canvas shows the water leave the dish for the deck, and then the tally" {
-  tab = begin()
+  tab = begin_night()
   wait(100ms)
   expect dish_deck_and_card(tab) == [:water, :indigo, :indigo]
   hold_space(tab, 380ms)
@@ -241,7 +204,7 @@ test "the canvas shows the water leave the dish for the deck, and then the tally
 }
 
 test "on the canvas, a drop's glint changes with each burst while it's in the air" {
-  tab = begin()
+  tab = begin_night()
   hold_space(tab, 350ms)
   var night = Night()
   hold(edit night, 22)
@@ -260,13 +223,13 @@ test "on the canvas, a drop's glint changes with each burst while it's in the ai
 
 test "pressing things at random breaks nothing" {
   set_time_limit(120s)
-  tab = begin()
+  tab = begin_night()
   tab.set_frame_rate(2)
   tab.run_random_steps(30)
 }
 
 test "a short pause shows its card, and takes no time from the night" {
-  tab = begin()
+  tab = begin_night()
 
   // This toss starts to land after 68 ticks, which is 1,133 ms.
   hold_space(tab, 110ms)
@@ -280,7 +243,7 @@ test "a short pause shows its card, and takes no time from the night" {
 }
 
 test "a key that's still held at the end doesn't skip the tally, and no applause is no record" {
-  tab = begin()
+  tab = begin_night()
   tab.set_frame_rate(5)
   tab.key_down("space")
   wait(6s)
@@ -294,7 +257,7 @@ fn is_painted(tab: BrowserTab) -> Bool {
 }
 
 test "the picture doesn't go blank when the window is made narrower" {
-  tab = begin()
+  tab = begin_night()
   wait(100ms)
   expect is_painted(tab)
   always(
@@ -308,7 +271,7 @@ test "the picture doesn't go blank when the window is made narrower" {
 
 test "no frame is blank on any screen, as the window grows, shrinks or turns" {
   set_time_limit(120s)
-  tab = open_tab("/")
+  tab = open_page()
   tab.set_frame_rate(2)
   wait(1s)
   expect is_painted(tab)
@@ -338,7 +301,7 @@ fn try_window_sizes(tab: BrowserTab) {
 }
 
 test "a key that's held right through a pause keeps him bent" {
-  tab = begin()
+  tab = begin_night()
   tab.key_down("space")
   wait(150ms)
   tab.press("p")
@@ -348,19 +311,9 @@ test "a key that's held right through a pause keeps him bent" {
   expect scene_of(tab) == dipping
 }
 
-type Grip = space | arrow | finger
-
-fn set_grip(tab: BrowserTab, grip: Grip, is_down: Bool) {
-  match grip {
-    :space => if is_down { tab.key_down("space") } else { tab.key_up("space") }
-    :arrow => if is_down { tab.key_down("down") } else { tab.key_up("down") }
-    :finger => if is_down { tab.finger_down(css("canvas"), 100.0, 100.0) } else { tab.finger_up() }
-  }
-}
-
 test "after a pause, he's bent just if the player is still pressing" {
   (grip, lets_go) = (each(Grip.space, :arrow, :finger), each(false, true))
-  tab = begin()
+  tab = begin_night()
   set_grip(tab, grip, true)
   wait(100ms)
   tab.press("escape")
@@ -375,12 +328,11 @@ test "after a pause, he's bent just if the player is still pressing" {
 }
 
 test "a key that's let go in another window doesn't stick, even if the game was paused already" {
-  tab = begin()
+  tab = begin_night()
   tab.key_down("space")
   wait(100ms)
   if each(false, true) { tab.press("p") }
-  tab.hide()
-  tab.show()
+  look_away(tab)
   tab.press("p")
   wait(150ms)
   expect scene_of(tab) == under_a_toss
@@ -397,7 +349,7 @@ fn is_toss_high(tab: BrowserTab, show: fn(F64), latest_frame: Int = 0) -> Bool {
 test "a dip goes by the times of its key or finger, and not by frames"
     with Frames = ChosenFrames {} {
   (grip, length) = (each(Grip.space, :finger), each(280ms, 286ms))
-  tab = begin()
+  tab = begin_night()
   wait(50ms)
   set_grip(tab, grip, true)
   wait(length)
@@ -407,7 +359,7 @@ test "a dip goes by the times of its key or finger, and not by frames"
 }
 
 test "a dip that's paused between frames still clears the lanterns" with Frames = ChosenFrames {} {
-  tab = begin()
+  tab = begin_night()
   tab.key_down("space")
   wait(15ms)
   tab.press("p")
@@ -422,7 +374,7 @@ type Interruption = key | button | leaving
 test "a dip is as long as its two parts, however it's paused" with Frames = ChosenFrames {} {
   interruption = each(Interruption.key, :button, :leaving)
   (before, after) = each((40ms, 246ms), (170ms, 116ms), (170ms, 110ms))
-  tab = begin()
+  tab = begin_night()
   tab.key_down("space")
   wait(before)
   match interruption {
@@ -440,7 +392,7 @@ test "a dip is as long as its two parts, however it's paused" with Frames = Chos
 }
 
 test "a night that runs dry just before a pause still ends" with Frames = ChosenFrames {} {
-  tab = begin()
+  tab = begin_night()
   tab.key_down("space")
   var now = 0
   show_frames(time => Frames.show(time), edit now, 3500)
@@ -464,7 +416,7 @@ FakeWindow is WindowEvents {
 }
 
 test "each way of leaving pauses, and forgets what's held" with WindowEvents = FakeWindow {} {
-  tab = begin()
+  tab = begin_night()
   tab.set_frame_rate(4)
   tab.key_down("space")
   wait(100ms)
@@ -478,59 +430,8 @@ test "each way of leaving pauses, and forgets what's held" with WindowEvents = F
   expect scene_of(tab) == at_rest
 }
 
-// Few frames and a narrow picture make whole nights quick to test.
-fn open_with_record(record: Str?) -> BrowserTab {
-  tab = open_blank_tab()
-  if record is not none { tab.store(:local, "best-applause", record) }
-  tab.resize(216, 400)
-  tab.visit("/")
-  tab.set_frame_rate(2)
-  tab
-}
-
-fn begin_with_record(record: Str?) -> BrowserTab {
-  tab = open_with_record(record)
-  tab.press("space")
-  tab
-}
-
-// This earns 10, from the start of a night.
-fn nod_to_child(tab: BrowserTab) {
-  wait(3s)
-  hold_space(tab, 100ms)
-}
-
-// This earns 20 more, straight after the nod.
-fn bow_to_cook(tab: BrowserTab) {
-  wait(3100ms)
-  hold_space(tab, 200ms)
-  wait(150ms)
-  hold_space(tab, 800ms)
-  wait(1200ms)
-}
-
-// Pours the dish dry, and gives the caption from its applause on. Between guests, that earns no
-// more.
-fn finish(tab: BrowserTab) -> Text {
-  if tab.is_visible("Resume") { tab.press("p") }
-  hold_space(tab, 4s)
-  caption_of(tab).cut_text(", for ").1 else panic("the night didn't end")
-}
-
-fn play_again(tab: BrowserTab) {
-  wait(1200ms)
-  tab.press("space")
-}
-
-fn look_away(tab: BrowserTab) {
-  tab.hide()
-  tab.show()
-}
-
-fn record_of(tab: BrowserTab) -> Text? { tab.stored(:local, "best-applause") }
-
 test "reloading in mid-night keeps the record, paused or not" {
-  tab = begin_with_record(none)
+  tab = begin_night(:tiny)
   nod_to_child(tab)
   if each(false, true) { tab.press("p") }
   tab.reload()
@@ -540,19 +441,18 @@ test "reloading in mid-night keeps the record, paused or not" {
 
 test "closing in mid-night keeps the applause only if it beats the record" {
   (before, after) = each(("5", "10"), ("500", "500"))
-  tab = begin_with_record(before)
+  tab = begin_night(:tiny, record: before)
 
   // The button is still down, so this applause comes after the latest press.
   wait(3s)
   tab.key_down("space")
   wait(100ms)
   tab.close()
-  expect record_of(open_tab("/")) == after
+  expect record_of(open_page()) == after
 }
 
 test "the title's demonstration sets no record" {
-  tab = open_tab("/")
-  tab.set_frame_rate(20)
+  tab = open_page()
   wait(3500ms)
   tab.reload()
   expect record_of(tab) is none
@@ -560,10 +460,11 @@ test "the title's demonstration sets no record" {
 
 test "a night that saved along the way is still the best, and the next only ties it" {
   set_time_limit(120s)
-  tab = begin_with_record("10")
+  tab = begin_night(:tiny, record: "10")
   tab.set_storage_full(each(false, true))
   for verdict in ["That's your best night yet!", "Your best is 30."] {
     nod_to_child(tab)
+    wait_for_cook()
     bow_to_cook(tab)
     look_away(tab)
     expect finish(tab) == "30 applause. {verdict}"
@@ -572,24 +473,26 @@ test "a night that saved along the way is still the best, and the next only ties
 }
 
 test "a higher record from another tab stays, even if this one never heard of it" {
-  tab = begin_with_record(none)
+  tab = begin_night(:tiny)
   nod_to_child(tab)
   tab.store(:local, "best-applause", "500", is_heard: each(true, false))
+  wait_for_cook()
   bow_to_cook(tab)
   expect finish(tab) == "30 applause. Your best is 500." and record_of(tab) == "500"
 }
 
 test "of two tabs' nights that tie, neither is the best unless it goes on to earn more" {
   set_time_limit(120s)
-  first = begin_with_record(none)
+  first = begin_night(:tiny)
   nod_to_child(first)
   look_away(first)
-  second = begin_with_record(none)
+  second = begin_night(:tiny)
   nod_to_child(second)
   look_away(second)
 
   if each(false, true) {
     first.press("p")
+    wait_for_cook()
     bow_to_cook(first)
     expect finish(first) == "30 applause. That's your best night yet!"
     expect finish(second) == "10 applause. Your best is 30."
@@ -600,7 +503,7 @@ test "of two tabs' nights that tie, neither is the best unless it goes on to ear
 }
 
 test "a tie counts even if this tab never heard of it" {
-  tab = begin_with_record(none)
+  tab = begin_night(:tiny)
   nod_to_child(tab)
   look_away(tab)
   tab.store(:local, "tied-applause", "10", is_heard: false)
@@ -608,10 +511,16 @@ test "a tie counts even if this tab never heard of it" {
 }
 
 // A crash may take all that's in the area :local.
+fn lose_local_storage() {
+  tab = open_blank_tab()
+  for key in ["best-applause", "tied-applause"] { tab.store(:local, key, none) }
+  tab.close()
+}
+
 test "a crash never lowers the record, however it was saved and whichever release set it" {
   set_time_limit(120s)
   (before, best) = each((none, 10), (some("5"), 10), (some("500"), 500))
-  tab = begin_with_record(before)
+  tab = begin_night(:tiny, record: before)
   nod_to_child(tab)
   match each("ending", "looking away", "reloading") {
     "ending" => _ = finish(tab)
@@ -620,12 +529,8 @@ test "a crash never lowers the record, however it was saved and whichever releas
   }
 
   tab.close()
-  reopened = open_blank_tab()
-  for key in ["best-applause", "tied-applause"] { reopened.store(:local, key, none) }
-  reopened.resize(216, 400)
-  reopened.visit("/")
-  reopened.set_frame_rate(2)
-  reopened.press("space")
+  lose_local_storage()
+  reopened = begin_night(:tiny)
   nod_to_child(reopened)
   expect finish(reopened) == "10 applause. Your best is {best}."
 }
@@ -642,7 +547,7 @@ ChosenFrames is Frames {
 }
 
 test "applause that's taken back sets no record" with Frames = ChosenFrames {} {
-  tab = begin()
+  tab = begin_night()
   for time in 500..=3000 by 500 {
     Frames.show(F64(time))
     wait(500ms)
@@ -661,12 +566,8 @@ test "applause that's taken back sets no record" with Frames = ChosenFrames {} {
 // Only a pleased guest's bubble is gold.
 fn is_guest_pleased(tab: BrowserTab) -> Bool { color_at(tab, 44, 128) == :gold }
 
-fn account_in(tab: BrowserTab) -> Text { tab.texts(css(".account[aria-live]")).join("") }
-
-const let_go_sooner = "Let go sooner, to toss the water before the dish tips."
-
 test "a screen reader gets the tally's reasons and advice, and the next night starts afresh" {
-  tab = begin_with_record(none)
+  tab = begin_night(:tiny)
 
   // The second apology is over after 18.1 seconds.
   wait(18500ms)
@@ -678,39 +579,9 @@ test "a screen reader gets the tally's reasons and advice, and the next night st
   expect account_in(tab) == "Drops lost: Held too long 60. {let_go_sooner}"
 }
 
-// Begins at the title, and picks a square of the stamp card.
-fn practice(square: Str, record: Str? = none) -> BrowserTab {
-  tab = open_with_record(record)
-  tab.click("Practice")
-  tab.click(square)
-  tab
-}
-
-// This ends in the middle of the last tick.
-fn time_of(ticks: Int) -> Duration { Duration.from_ms(ticks * 1000 / 60 - 8) }
-
-// Begins a try, and from its first lamp, leaves the button and holds it by turns.
-fn begin_try(tab: BrowserTab, spans: [Int]) {
-  tab.press("space")
-  for i, ticks in spans {
-    if i % 2 == 1 {
-      hold_space(tab, time_of(ticks))
-    } else {
-      wait(time_of(ticks + (if i == 0 { 80 } else { 0 })))
-    }
-  }
-}
-
-fn play_try(tab: BrowserTab, spans: [Int]) {
-  begin_try(tab, spans)
-  wait(3500ms)
-}
-
-const clean_for_cook = [60, 12, 12, 42]
-
 test "a try's verdict stays until a fresh press, which begins the next and doesn't bend him" {
   set_time_limit(120s)
-  tab = practice("the mayor, round 1")
+  tab = begin_practice("the mayor, round 1")
   expect caption_of(tab) == "Practice: Press to try the mayor in round 1."
   play_try(tab, [60, 17, 12, 138])
   wait(5s)
@@ -724,7 +595,7 @@ test "a try's verdict stays until a fresh press, which begins the next and doesn
 }
 
 test "a press isn't fresh while the one that poured the try dry is still down" {
-  tab = practice("the cook, round 1")
+  tab = begin_practice("the cook, round 1")
   tab.press("space")
   tab.key_down("space")
   wait(each(4100ms, 6s))
@@ -737,7 +608,7 @@ test "a press isn't fresh while the one that poured the try dry is still down" {
 }
 
 test "the keyboard alone can pick, pick again and go back to the title" {
-  tab = open_with_record(none)
+  tab = open_page(:tiny)
   tab.press("tab")
   expect tab.is_focused("Practice")
   for key in ["enter", "down", "down", "down", "down", "right", "right", each("enter", "space")] {
@@ -755,14 +626,14 @@ test "the keyboard alone can pick, pick again and go back to the title" {
 }
 
 test "practice gives the child her own advice" {
-  tab = practice("the child, round {each(3, 4)}")
+  tab = begin_practice("the child, round {each(3, 4)}")
   tab.press("space")
   wait(2s)
   expect caption_of(tab) == "Practice: The child still needs only a nod, but she won't wait long."
 }
 
 test "the tally offers practice, even in its first moment" {
-  tab = begin_with_record(none)
+  tab = begin_night(:tiny)
   hold_space(tab, each(4s, 6s))
   tab.tap("Practice")
   wait(2s)
@@ -773,7 +644,7 @@ test "the tally offers practice, even in its first moment" {
 
 test "practice leaves the record alone, and nothing of it is carried into a night" {
   set_time_limit(120s)
-  tab = practice("the mayor, round 1", record: "10")
+  tab = begin_practice("the mayor, round 1", record: "10")
   begin_try(tab, [60, 18, 12, 138])
   look_away(tab)
   expect tab.is_visible("Resume") and record_of(tab) == "10"
@@ -791,7 +662,7 @@ test "practice leaves the record alone, and nothing of it is carried into a nigh
 test "the whole stamp card and every button fit a phone that's held either way" {
   set_time_limit(120s)
   (across, down) = each((320, 568), (390, 800), (568, 320), (800, 360))
-  tab = open_with_record(none)
+  tab = open_page(:tiny)
   tab.resize(across, down)
   tab.click("Practice")
   footer = tab.bounding_box(css("footer"))
@@ -805,7 +676,7 @@ test "the whole stamp card and every button fit a phone that's held either way" 
 
 test "Show me plays a clean try, whatever is pressed, and can be paused" {
   set_time_limit(120s)
-  tab = practice("the mayor, round 7")
+  tab = begin_practice("the mayor, round 7")
   tab.resize(400, 500)
   tab.click("Show me")
   hold_space(tab, 1500ms)
@@ -826,24 +697,9 @@ test "Show me plays a clean try, whatever is pressed, and can be paused" {
     and tab.is_visible("Show me")
 }
 
-fn stamps_in(tab: BrowserTab) -> List<Text> {
-  if tab.is_visible(role(:button, "Practice")) { tab.click("Practice") } else { tab.click("Pick") }
-  squares = tab.screen().split('[').list().map(part => part.cut(']').0)
-  stamped = squares.filter_map(name => name.strip_suffix(", stamped")).map(name => "{name}")
-  expect tab.count(css(".stamp")) == stamped.size
-  expect caption_of(tab).ends_with("You have {stamped.size} of 56.")
-  stamped
-}
-
-fn has_saved_a_stamp(tab: BrowserTab) -> Bool { tab.stored(:unsent, "stamps") is not none }
-
-fn says_clean(tab: BrowserTab, in_a_row: Int) -> Bool {
-  caption_of(tab) == "Practice: A clean try! That's {in_a_row} in a row."
-}
-
 test "it takes three clean tries in a row to earn a stamp, and Show me changes nothing" {
   set_time_limit(120s)
-  tab = practice("the cook, round 1")
+  tab = begin_practice("the cook, round 1")
   for in_a_row in [1, 2, 0, 1, 2] {
     play_try(tab, [60, if in_a_row == 0 { 30 } else { 12 }, 12, 42])
     if in_a_row == 0 {
@@ -865,7 +721,7 @@ test "it takes three clean tries in a row to earn a stamp, and Show me changes n
 
 test "two tabs each earn a stamp, and both keep both" {
   set_time_limit(120s)
-  (first, second) = (practice("the child, round 1"), practice("the fox, round 3"))
+  (first, second) = (begin_practice("the child, round 1"), begin_practice("the fox, round 3"))
   for _ in 0..3 { play_try(first, [85, 6]) }
   for _ in 0..3 { play_try(second, [45, 12, 12, 44]) }
   for tab in [first, second] {
@@ -876,7 +732,7 @@ test "two tabs each earn a stamp, and both keep both" {
 }
 
 test "the record and the stamps from an earlier release stay" {
-  tab = open_with_record("500")
+  tab = open_page(:tiny, record: "500")
   tab.store(:unsent, "stamps", `[{"guest":"cook","round":1},{"guest":"monk","round":5}]`)
   tab.reload()
   tab.press("space")
@@ -887,7 +743,7 @@ test "the record and the stamps from an earlier release stay" {
 
 test "picking again or leaving practice starts the count again" {
   set_time_limit(120s)
-  tab = practice("the cook, round 1")
+  tab = begin_practice("the cook, round 1")
   for way_out in ["Pick", "Title", "Pick"] {
     play_try(tab, clean_for_cook)
     expect says_clean(tab, 1)
@@ -910,7 +766,7 @@ fn show_frames(show: fn(F64), edit now: Int, milliseconds: Int) {
 // The third try ends 1.7 seconds after its nod, and this returns after 1.5. But the page has been
 // given a frame from beyond that end, so whatever it hears next is late.
 fn nod_three_times(show: fn(F64), edit now: Int) -> BrowserTab {
-  tab = practice("the child, round 1")
+  tab = begin_practice("the child, round 1")
   for rest_time in [2000, 2000, 1500] {
     tab.press("space")
     show_frames(show, edit now, 3000)
@@ -973,7 +829,7 @@ test "a stamp is kept however soon he moves on, and so is an unheard tab's"
 test "on a phone, the picture keeps its size through practice, and has room for its lettering" {
   set_time_limit(120s)
   (across, down) = each((320, 568), (390, 660), (568, 340), (667, 325), (932, 340))
-  tab = practice("the cook, round 1")
+  tab = begin_practice("the cook, round 1")
   tab.resize(across, down)
   ready = tab.bounding_box(css("canvas"))
   expect ready.height >= 270.0 and not tab.overflows_horizontally(css("html"))
@@ -984,7 +840,7 @@ test "on a phone, the picture keeps its size through practice, and has room for 
 }
 
 test "the canvas has the practice sign throughout, and a card only between tries" {
-  tab = practice("the cook, round 1")
+  tab = begin_practice("the cook, round 1")
   tab.resize(400, 500)
   wait(1s)
   expect sign_card_and_tag(tab) == [:green, :red, :indigo]
@@ -1002,7 +858,7 @@ fn sign_card_and_tag(tab: BrowserTab) -> List<Color> {
 
 test "pressing things at random in practice breaks nothing" {
   set_time_limit(120s)
-  tab = practice("the grandmother, round 7")
+  tab = begin_practice("the grandmother, round 7")
   tab.press("space")
   tab.run_random_steps(30)
 }
@@ -1075,7 +931,7 @@ test "whatever is pressed in a stall, the signal goes on from just where it was"
   is_heard_late: Bool,
 ) with Frames = ChosenFrames {} {
   set_time_limit(120s)
-  tab = practice("the cook, round 7")
+  tab = begin_practice("the cook, round 7")
   tab.resize(400, 500)
   tab.press("space")
   var now = 0, played = 0
@@ -1094,7 +950,7 @@ test "whatever is pressed in a stall, the signal goes on from just where it was"
 
 test "a tap that's heard before a stall can be told from a hitch is taken back"
     with Frames = ChosenFrames {} {
-  tab = begin()
+  tab = begin_night()
   var now = 0
   freeze(tab, it => Frames.show(it), edit now, stall_with([(1, Grip.finger)], false))
   expect scene_of(tab) == at_rest
@@ -1104,7 +960,7 @@ test "a press that outlasts a stall counts from when the page moves again"
     with Frames = ChosenFrames {} {
   set_time_limit(120s)
   (into_stall, is_heard_late, length) = (each(100, 1500), each(false, true), each(280ms, 286ms))
-  tab = begin_with_record(none)
+  tab = begin_night(:tiny)
   var now = 0
   freeze(tab, it => Frames.show(it), edit now, Stall {
     length: 2000,
@@ -1122,7 +978,7 @@ test "a release in a stall gives its own toss, though another key is pressed acr
     with Frames = ChosenFrames {} {
   set_time_limit(120s)
   (is_heard_late, rest_of_dip) = (each(false, true), each(20, 26))
-  tab = begin_with_record(none)
+  tab = begin_night(:tiny)
   tab.key_down("space")
   var now = 0
   next_frame(it => Frames.show(it), edit now, 260)
@@ -1137,7 +993,7 @@ test "a release in a stall gives its own toss, though another key is pressed acr
 
 test "the rest of a stall isn't played after a release, however little is left"
     with Frames = ChosenFrames {} {
-  tab = practice("the cook, round 7")
+  tab = begin_practice("the cook, round 7")
   tab.resize(400, 500)
   tab.press("space")
   var now = 0
@@ -1159,7 +1015,7 @@ test "in a stall, P still pauses, and only a press that outlasts it ends the pau
   set_time_limit(120s)
   (is_heard_late, lets_go) = (each(false, true), each(false, true))
   moves: List<(Int, Move)> = [(100, :pause), (200, :down(:space)), (300, :up(:space))]
-  tab = begin_with_record(none)
+  tab = begin_night(:tiny)
   var now = 0
   freeze(tab, it => Frames.show(it), edit now, Stall {
     length: 1000,
@@ -1172,7 +1028,7 @@ test "in a stall, P still pauses, and only a press that outlasts it ends the pau
 
 test "a press in a stall still begins a night, and the next one does nothing"
     with Frames = ChosenFrames {} {
-  tab = open_with_record(none)
+  tab = open_page(:tiny)
   var now = 0
   freeze(tab, it => Frames.show(it), edit now, Stall {
     length: 2000,
@@ -1185,7 +1041,7 @@ test "a press in a stall still begins a night, and the next one does nothing"
 
 test "a night that runs dry just before a release in a stall still ends"
     with Frames = ChosenFrames {} {
-  tab = begin_with_record(none)
+  tab = begin_night(:tiny)
   tab.key_down("space")
   var now = 0
   show_frames(it => Frames.show(it), edit now, 3500)
