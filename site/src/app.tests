@@ -1,4 +1,7 @@
 import test_tabs { BrowserTab, css, open_blank_tab, wait }
+import ./page_tests/frames {
+  ChosenFrames, Move, Stall, freeze, give_frame, is_toss_high, next_frame, pass_time, show_frames,
+}
 import ./page_tests/moves {
   Grip, begin_try, bow_to_cook, clean_for_cook, finish, hold_space, look_away, nod_to_child,
   play_again, play_try, set_grip, time_of, wait_for_cook,
@@ -338,14 +341,6 @@ test "a key that's let go in another window doesn't stick, even if the game was 
   expect scene_of(tab) == under_a_toss
 }
 
-// A dip of over 283 ms gives a high toss, and no other stays up for two seconds. The dip ended less
-// than half a second after the latest frame.
-fn is_toss_high(tab: BrowserTab, show: fn(F64), latest_frame: Int = 0) -> Bool {
-  var now = latest_frame
-  show_frames(show, edit now, 2500)
-  scene_of(tab) == under_a_toss
-}
-
 test "a dip goes by the times of its key or finger, and not by frames"
     with Frames = ChosenFrames {} {
   (grip, length) = (each(Grip.space, :finger), each(280ms, 286ms))
@@ -355,7 +350,7 @@ test "a dip goes by the times of its key or finger, and not by frames"
   wait(length)
   set_grip(tab, grip, false)
   expect scene_of(tab).contains(" 60 in the air")
-  expect is_toss_high(tab, time => Frames.show(time)) == (length > 283ms)
+  expect is_toss_high(tab) == (length > 283ms)
 }
 
 test "a dip that's paused between frames still clears the lanterns" with Frames = ChosenFrames {} {
@@ -366,7 +361,7 @@ test "a dip that's paused between frames still clears the lanterns" with Frames 
   tab.press("p")
   wait(275ms)
   tab.key_up("space")
-  expect is_toss_high(tab, time => Frames.show(time))
+  expect is_toss_high(tab)
 }
 
 type Interruption = key | button | leaving
@@ -376,26 +371,24 @@ test "a dip is as long as its two parts, however it's paused" with Frames = Chos
   (before, after) = each((40ms, 246ms), (170ms, 116ms), (170ms, 110ms))
   tab = begin_night()
   tab.key_down("space")
-  wait(before)
+  pass_time(before.ms())
   match interruption {
     :key => tab.press("p")
     :button => tab.click("Pause")
     :leaving => tab.hide()
   }
 
-  var now = before.ms()
-  for _ in 0..2 { next_frame(time => Frames.show(time), edit now, 300) }
+  for _ in 0..2 { next_frame(300) }
   if interruption == :leaving { tab.show() }
   tab.key_up("space")
   hold_space(tab, after)
-  expect is_toss_high(tab, time => Frames.show(time), latest_frame: now) == (before + after > 283ms)
+  expect is_toss_high(tab) == (before + after > 283ms)
 }
 
 test "a night that runs dry just before a pause still ends" with Frames = ChosenFrames {} {
   tab = begin_night()
   tab.key_down("space")
-  var now = 0
-  show_frames(time => Frames.show(time), edit now, 3500)
+  show_frames(3500)
   expect scene_of(tab) != dry
   wait(500ms)
   tab.press("p")
@@ -535,27 +528,13 @@ test "a crash never lowers the record, however it was saved and whichever releas
   expect finish(reopened) == "10 applause. Your best is {best}."
 }
 
-// Gives just the frames that a test asks for. If one is ahead of the clock, the next press is late.
-shared type ChosenFrames { time: F64? = none }
-
-fn ChosenFrames.show(edit self, time: F64) { @time = time }
-
-ChosenFrames is Frames {
-  fn next(edit self) -> Frames.next {
-    if @time.take() is some(time) { :due(time) } else { :timed_out }
-  }
-}
-
 test "applause that's taken back sets no record" with Frames = ChosenFrames {} {
   tab = begin_night()
-  for time in 500..=3000 by 500 {
-    Frames.show(F64(time))
-    wait(500ms)
-  }
+  show_frames(3000)
 
   // The frame makes a nod of this press, which turns out to have been too brief for one.
   tab.key_down("space")
-  Frames.show(3300.0)
+  give_frame(ahead: 300)
   wait(20ms)
   expect is_guest_pleased(tab)
   if each(true, false) { tab.key_up("space") }
@@ -754,38 +733,28 @@ test "picking again or leaving practice starts the count again" {
   }
 }
 
-// Plays frames for this long, from the time `now`.
-fn show_frames(show: fn(F64), edit now: Int, milliseconds: Int) {
-  for _ in 0..milliseconds by 500 {
-    now += 500
-    show(F64(now))
-    wait(500ms)
-  }
-}
-
 // The third try ends 1.7 seconds after its nod, and this returns after 1.5. But the page has been
 // given a frame from beyond that end, so whatever it hears next is late.
-fn nod_three_times(show: fn(F64), edit now: Int) -> BrowserTab {
+fn nod_three_times() -> BrowserTab {
   tab = begin_practice("the child, round 1")
   for rest_time in [2000, 2000, 1500] {
     tab.press("space")
-    show_frames(show, edit now, 3000)
-    hold_space(tab, 100ms)
-    now += 100
-    show_frames(show, edit now, rest_time)
+    show_frames(3000)
+    tab.key_down("space")
+    pass_time(100)
+    tab.key_up("space")
+    show_frames(rest_time)
   }
 
-  show(F64(now + 500))
-  wait(20ms)
-  now += 20
+  give_frame(ahead: 500)
+  pass_time(20)
   expect says_clean(tab, 3) and not has_saved_a_stamp(tab)
   tab
 }
 
 test "a clean try that's taken back counts for nothing" with Frames = ChosenFrames {} {
   set_time_limit(120s)
-  var now = 0
-  tab = nod_three_times(time => Frames.show(time), edit now)
+  tab = nod_three_times()
   tab.key_down("space")
   expect scene_of(tab).starts_with("The kappa is dipping.") and tab.is_enabled("Pause")
 
@@ -793,14 +762,14 @@ test "a clean try that's taken back counts for nothing" with Frames = ChosenFram
   match each("abandoned", "spoiled", "clean") {
     "abandoned" => tab.reload()
     "spoiled" => {
-      show_frames(time => Frames.show(time), edit now, 1000)
+      show_frames(1000)
       tab.key_up("space")
-      show_frames(time => Frames.show(time), edit now, 2000)
+      show_frames(2000)
       expect caption_of(tab).ends_with("so he has none in a row.")
     }
     else => {
       tab.key_up("space")
-      show_frames(time => Frames.show(time), edit now, 3000)
+      show_frames(3000)
       expect caption_of(tab) == "Practice: A clean try! That's 3 in a row. The stamp is yours!"
       return
     }
@@ -812,8 +781,7 @@ test "a clean try that's taken back counts for nothing" with Frames = ChosenFram
 test "a stamp is kept however soon he moves on, and so is an unheard tab's"
     with Frames = ChosenFrames {} {
   set_time_limit(120s)
-  var now = 0
-  tab = nod_three_times(time => Frames.show(time), edit now)
+  tab = nod_three_times()
   tab.store(:unsent, "stamps", `[{"guest":"monk","round":5}]`, is_heard: false)
   wait(480ms)
   match each("reload", "space", "Title", "Pick", "Show me") {
@@ -863,37 +831,6 @@ test "pressing things at random in practice breaks nothing" {
   tab.run_random_steps(30)
 }
 
-// Gives the frame that's due in this many milliseconds, and waits until then.
-fn next_frame(show: fn(F64), edit now: Int, milliseconds: Int) {
-  now += milliseconds
-  show(F64(now))
-  wait(Duration.from_ms(milliseconds))
-}
-
-type Move = down(Grip) | up(Grip) | pause
-
-// Each move comes that many milliseconds into the stall. A browser may hand them over before the
-// frame that ends it, or after.
-data Stall { length: Int, is_heard_late: Bool, moves: List<(Int, Move)> }
-
-fn freeze(tab: BrowserTab, show: fn(F64), edit now: Int, stall: Stall) {
-  now += stall.length
-  if stall.is_heard_late { show(F64(now)) }
-  var elapsed = 0
-  for (time, move) in stall.moves {
-    wait(Duration.from_ms(time - elapsed))
-    elapsed = time
-    match move {
-      :down(grip) => set_grip(tab, grip, true)
-      :up(grip) => set_grip(tab, grip, false)
-      :pause => tab.press("p")
-    }
-  }
-
-  if not stall.is_heard_late { show(F64(now)) }
-  wait(Duration.from_ms(stall.length - elapsed))
-}
-
 // After a delay, a grip goes down or comes up. With none, P is pressed.
 type Fidgets = List<(FidgetDelay, Grip?)> where 1 <= it.size <= 8
 type FidgetDelay = Int where 1 <= it <= 900
@@ -934,14 +871,12 @@ test "whatever is pressed in a stall, the signal goes on from just where it was"
   tab = begin_practice("the cook, round 7")
   tab.resize(400, 500)
   tab.press("space")
-  var now = 0, played = 0
+  var played = 0
   for i, (time, lamps) in cooks_lamps[..moment + 2] {
-    next_frame(it => Frames.show(it), edit now, time - played)
+    next_frame(time - played)
     played = time
     if i < moment { continue }
-    if i == moment {
-      freeze(tab, it => Frames.show(it), edit now, stall_with(fidgets, is_heard_late))
-    }
+    if i == moment { freeze(tab, stall_with(fidgets, is_heard_late)) }
 
     expect scene_of(tab) == at_rest and tab.is_enabled("Pause")
     expect lamps_lit(tab) == lamps
@@ -951,8 +886,7 @@ test "whatever is pressed in a stall, the signal goes on from just where it was"
 test "a tap that's heard before a stall can be told from a hitch is taken back"
     with Frames = ChosenFrames {} {
   tab = begin_night()
-  var now = 0
-  freeze(tab, it => Frames.show(it), edit now, stall_with([(1, Grip.finger)], false))
+  freeze(tab, stall_with([(1, Grip.finger)], false))
   expect scene_of(tab) == at_rest
 }
 
@@ -961,17 +895,12 @@ test "a press that outlasts a stall counts from when the page moves again"
   set_time_limit(120s)
   (into_stall, is_heard_late, length) = (each(100, 1500), each(false, true), each(280ms, 286ms))
   tab = begin_night(:tiny)
-  var now = 0
-  freeze(tab, it => Frames.show(it), edit now, Stall {
-    length: 2000,
-    is_heard_late,
-    moves: [(into_stall, :down(:space))],
-  })
+  freeze(tab, Stall { length: 2000, is_heard_late, moves: [(into_stall, :down(:space))] })
 
   expect scene_of(tab) == dipping
   wait(length)
   tab.key_up("space")
-  expect is_toss_high(tab, it => Frames.show(it), latest_frame: now) == (length > 283ms)
+  expect is_toss_high(tab) == (length > 283ms)
 }
 
 test "a release in a stall gives its own toss, though another key is pressed across it"
@@ -980,15 +909,14 @@ test "a release in a stall gives its own toss, though another key is pressed acr
   (is_heard_late, rest_of_dip) = (each(false, true), each(20, 26))
   tab = begin_night(:tiny)
   tab.key_down("space")
-  var now = 0
-  next_frame(it => Frames.show(it), edit now, 260)
-  freeze(tab, it => Frames.show(it), edit now, Stall {
+  next_frame(260)
+  freeze(tab, Stall {
     length: 2000,
     is_heard_late,
     moves: [(10, :down(:arrow)), (rest_of_dip, :up(:space)), (1000, :up(:arrow))],
   })
 
-  expect is_toss_high(tab, it => Frames.show(it), latest_frame: now) == (rest_of_dip == 26)
+  expect is_toss_high(tab) == (rest_of_dip == 26)
 }
 
 test "the rest of a stall isn't played after a release, however little is left"
@@ -996,17 +924,12 @@ test "the rest of a stall isn't played after a release, however little is left"
   tab = begin_practice("the cook, round 7")
   tab.resize(400, 500)
   tab.press("space")
-  var now = 0
-  show_frames(it => Frames.show(it), edit now, 1500)
+  show_frames(1500)
   tab.key_down("space")
-  next_frame(it => Frames.show(it), edit now, 50)
-  freeze(tab, it => Frames.show(it), edit now, Stall {
-    length: 750,
-    is_heard_late: each(false, true),
-    moves: [(100, :up(:space))],
-  })
+  next_frame(50)
+  freeze(tab, Stall { length: 750, is_heard_late: each(false, true), moves: [(100, :up(:space))] })
 
-  next_frame(it => Frames.show(it), edit now, 50)
+  next_frame(50)
   expect scene_of(tab) == under_a_toss and lamps_lit(tab) == 1
 }
 
@@ -1016,12 +939,7 @@ test "in a stall, P still pauses, and only a press that outlasts it ends the pau
   (is_heard_late, lets_go) = (each(false, true), each(false, true))
   moves: List<(Int, Move)> = [(100, :pause), (200, :down(:space)), (300, :up(:space))]
   tab = begin_night(:tiny)
-  var now = 0
-  freeze(tab, it => Frames.show(it), edit now, Stall {
-    length: 1000,
-    is_heard_late,
-    moves: moves[..if lets_go { 3 } else { 2 }],
-  })
+  freeze(tab, Stall { length: 1000, is_heard_late, moves: moves[..if lets_go { 3 } else { 2 }] })
 
   expect tab.is_visible("Resume") == lets_go and scene_of(tab) == at_rest
 }
@@ -1029,8 +947,7 @@ test "in a stall, P still pauses, and only a press that outlasts it ends the pau
 test "a press in a stall still begins a night, and the next one does nothing"
     with Frames = ChosenFrames {} {
   tab = open_page(:tiny)
-  var now = 0
-  freeze(tab, it => Frames.show(it), edit now, Stall {
+  freeze(tab, Stall {
     length: 2000,
     is_heard_late: each(false, true),
     moves: [(500, :down(:space)), (600, :up(:space)), (1100, :down(:space)), (1200, :up(:space))],
@@ -1043,9 +960,8 @@ test "a night that runs dry just before a release in a stall still ends"
     with Frames = ChosenFrames {} {
   tab = begin_night(:tiny)
   tab.key_down("space")
-  var now = 0
-  show_frames(it => Frames.show(it), edit now, 3500)
-  freeze(tab, it => Frames.show(it), edit now, Stall {
+  show_frames(3500)
+  freeze(tab, Stall {
     length: 2500,
     is_heard_late: each(false, true),
     moves: [(100, :down(:arrow)), (500, :up(:space)), (2000, :up(:arrow))],
