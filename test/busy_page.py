@@ -1,19 +1,12 @@
 #!/usr/bin/env python3
 """A press counts for as long as it lasted, though the page is too busy to hear it on time."""
 from chromium import check
+from plays import busy_dip
 
 
-def begin(browser, focus):
-    if focus:
-        browser.click(focus)
-    browser.begin()
-
-
-def dip(browser, control, focus=None):
-    begin(browser, focus)
-    browser.be_busy(400, 500)
-    browser.press(control, 300, 500)
-    return browser.toss(released_at=500)
+# The page is busy from halfway through this dip until well after it.
+def dip_of_200_ms(control, focus):
+    return "low", busy_dip, control, focus, 200, 700, 500
 
 
 def pour_nearly_dry(browser):
@@ -26,7 +19,7 @@ def pour_nearly_dry(browser):
 
 
 check([
-    *[("low", dip, control) for control in ["space", "down", "left", "finger"]],
-    ("low", dip, "space", "Mute"),
+    *[dip_of_200_ms(control, "nothing") for control in ["space", "down", "left", "finger"]],
+    dip_of_200_ms("space", "a button"),
     ("The kappa is upright. Drops: 3 in the dish, 0 in the air, 57 on the ground.", pour_nearly_dry),
 ])

@@ -1,8 +1,7 @@
 #!/usr/bin/env python3
 """Only the left mouse button counts, whatever the others are doing."""
 from chromium import CAPTION, PICTURE, check
-
-AT_REST = "The kappa is upright. Drops: 60 in the dish, 0 in the air, 0 on the ground."
+from plays import AT_REST
 
 
 def hold(browser, *presses):

@@ -4,26 +4,7 @@ import itertools
 import random
 
 from chromium import check
-
-FOCUS = {
-    "nothing": lambda browser: None,
-    "a button": lambda browser: browser.click("Mute"),
-    "a button that has gone": lambda browser: (browser.click("Practice"), browser.click("Title")),
-}
-
-
-def dip(browser, control, focus, length, busy_from, busy_for, is_paused):
-    FOCUS[focus](browser)
-    browser.begin()
-    browser.be_busy(busy_from, busy_for)
-    browser.change(control, True, 600)
-    released_at = 600 + length
-    if is_paused:
-        browser.press("p", 700, 720)
-        browser.press("p", 1500, 1520)
-        released_at += 800
-    browser.change(control, False, released_at)
-    return browser.toss(released_at)
+from plays import FOCUS, busy_dip
 
 
 # A dip of over 283 ms is high. The page is busy across just one of its ends, so a time that's taken
@@ -32,8 +13,8 @@ def draw_case(draw, control, focus, is_paused):
     busy_for = draw.randint(100, 500)
     if is_paused or draw.random() < 0.5:
         busy_from = (700 if is_paused else 875) - draw.randint(10, 60)
-        return "low", dip, control, focus, 275, busy_from, busy_for, is_paused
-    return "high", dip, control, focus, 290, 660 - busy_for, busy_for, is_paused
+        return "low", busy_dip, control, focus, 275, busy_from, busy_for, is_paused
+    return "high", busy_dip, control, focus, 290, 660 - busy_for, busy_for, is_paused
 
 
 draw = random.Random(1)

@@ -1,23 +1,26 @@
 #!/usr/bin/env python3
 """The game waits for a frozen page, whatever is pressed meanwhile."""
-from chromium import check
+import pathlib
 
-AT_REST = "The kappa is upright. Drops: 60 in the dish, 0 in the air, 0 on the ground."
+from chromium import check
+from plays import AT_REST
+
+LAMP_PLACES = pathlib.Path(__file__).parent.parent / "site/src/art/lamp_places.json"
 
 # Notes how many of the guest's lamps are red in each picture.
 LAMP_WATCHER = """{
   seen.lamps = [];
   const put = CanvasRenderingContext2D.prototype.putImageData;
   CanvasRenderingContext2D.prototype.putImageData = function (image, ...rest) {
-    const is_red = x => {
-      const at = 4 * (128 * image.width + (image.width >> 1) + x);
+    const is_red = ([x, y]) => {
+      const at = 4 * (y * image.width + (image.width >> 1) + x);
       return image.data.slice(at, at + 3).join() == "226,68,62";
     };
-    const lit = [46, 60, 74].filter(is_red).length;
+    const lit = %s.filter(is_red).length;
     if (lit > (seen.lamps.at(-1) ?? 0)) seen.lamps.push(lit);
     put.call(this, image, ...rest);
   };
-}"""
+}""" % LAMP_PLACES.read_text()
 
 
 def tap_at_the_cook(browser, control):

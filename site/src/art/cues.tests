@@ -1,5 +1,5 @@
 import ../rules/playing { model_game, play, turn_of }
-import ./reading { Area, shows, spots }
+import ./reading { Area, lamp_places, shows, spots }
 
 const meter = Area { x: 30, y: 127, across: 60, down: 1 }
 
@@ -9,7 +9,7 @@ fn cues_of(game: Game) -> Picture {
   picture
 }
 
-fn lamps_of(game: Game) -> List<Color> { [46, 60, 74].map(x => cues_of(game).at(x, 128)) }
+fn lamps_of(game: Game) -> List<Color> { lamp_places.map(((x, y)) => cues_of(game).at(x, y)) }
 
 test "the monk asks for a deep bow, and lights a lamp every fifty ticks, or sooner from round 8" {
   (round, beat) = each((1, 50), (7, 50), (8, 48), (12, 40), (13, 40), (20, 40))

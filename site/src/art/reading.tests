@@ -1,8 +1,13 @@
 // Ways for a test to read a picture back.
+import json
 import ./font { text_width, write }
 import ./picture { Color, Picture }
 
 pub data Area { x: Int, y: Int, across: Int, down: Int }
+
+// The middle of each of a signal's lamps, worked out by hand. test/stalls.py reads them too.
+const lamp_file: Str = embed "lamp_places.json"
+pub const lamp_places = json.try_decode<List<(Int, Int)>>(lamp_file) else panic("that isn't JSON")
 
 // A line for each row, with a dot for ink and otherwise the first letter of the color.
 pub fn sketch(picture: Picture, area: Area) -> List<Text> {

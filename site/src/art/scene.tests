@@ -5,7 +5,7 @@ import ../rules/playing { listed_beat, model_game, play, play_from_lamp, played_
 import ../rules/practice { Lesson }
 import ./backdrop { backdrop }
 import ./picture { Color }
-import ./reading { Area, shows, sketch, spots }
+import ./reading { Area, lamp_places, shows, sketch, spots }
 
 // Among other things, this finds any word that the font lacks a letter for.
 test "every guest's visit can be drawn, whether it's answered or not" {
@@ -62,7 +62,7 @@ test "in the whole scene, every guest in every round lights three lamps in turn 
   play(edit game, false, 80)
   for lit in 1..=3 {
     scene = scene_of(game, 0)
-    expect [46, 60, 74].count(x => scene.at(x, 128) == :red) == lit
+    expect lamp_places.count(((x, y)) => scene.at(x, y) == :red) == lit
     play(edit game, false, listed_beat(game.night.visit.number))
   }
 

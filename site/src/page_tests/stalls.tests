@@ -1,5 +1,6 @@
 // What the page does with presses while it draws nothing.
 import test_tabs { BrowserTab, wait }
+import ../art/reading { lamp_places }
 import ../screen { Frames }
 import ./frames { ChosenFrames, Move, Stall, freeze, is_toss_high, next_frame, show_frames }
 import ./moves { Grip }
@@ -32,7 +33,7 @@ fn stall_with(fidgets: Fidgets, is_heard_late: Bool) -> Stall {
   Stall { length: max(time + 50, 710), is_heard_late, moves }
 }
 
-fn lamps_lit(tab: BrowserTab) -> Int { [46, 60, 74].count(x => color_at(tab, x, 128) == :red) }
+fn lamps_lit(tab: BrowserTab) -> Int { lamp_places.count(((x, y)) => color_at(tab, x, y) == :red) }
 
 // The cook's lamps in round 7, by the milliseconds played. A tick more or less would change them.
 const cooks_lamps = [

@@ -58,7 +58,7 @@ fn count_heard(number: Size) -> List<Int> {
   ticks
 }
 
-test "the owner's guests count faster from round 8 to round 12" {
+test "the guests count faster from round 8 to round 12" {
   expect count_heard(turn_of(:monk, 6)) == [0, 50, 100, 150]
   expect count_heard(turn_of(:monk, 7)) == [0, 48, 96, 144]
   for round in [12, 13, 20] {

@@ -85,6 +85,11 @@ pub fn button_for(spans: [Int]) -> List<Bool> {
   button
 }
 
+// Makes spans of generated answers, each of which is a wait, a dip, a gap and a bow.
+pub fn spans_of(answers: [(u8, u8, u8, u8)]) -> List<Int> {
+  answers.flat_map(((wait, dip, gap, bow)) => [Int(wait), dip % 32, gap % 100, bow % 150])
+}
+
 // Waits for the next first lamp, and plays these spans from there.
 pub fn play_from_lamp(edit game: Game, spans: [Int]) {
   while not game.night.visit.has_just_entered(:signaling) {
@@ -110,7 +115,8 @@ fn case(guest: Guest, round: Int, spans: [Int], lost: [(Reason, Int)]) -> Case {
   Case { guest, round, spans, lost }
 }
 
-pub fn owners_cases() -> List<Case> {
+// These go alike in a night and in a try.
+pub fn spill_cases() -> List<Case> {
   [
     case(:cook, 1, [60, 12, 12, 42], []),
     case(:cook, 1, [60, 30, 12, 42], [(:held_too_long, 2)]),
@@ -129,7 +135,7 @@ pub fn owners_cases() -> List<Case> {
 }
 
 // These are for a night alone, since practice stops at round 7.
-pub fn owners_late_cases() -> List<Case> {
+pub fn late_spill_cases() -> List<Case> {
   [
     case(:monk, 7, [88, 18, 10, 96], []),
     case(:monk, 12, [88, 18, 10, 96], [(:apology, 12)]),

@@ -1,10 +1,12 @@
 import ./gifts { Gifts }
-import ./playing { button_for, model_game, owners_cases, play, play_from_lamp, played_try, turn_of }
+import ./playing {
+  button_for, model_game, play, play_from_lamp, played_try, spans_of, spill_cases, turn_of,
+}
 
 const cook = Lesson { guest: :cook, round: 1 }
 
-test "the owner's cases lose what they should in a try" {
-  case = owners_cases()[each(0..13)]
+test "the worked cases lose what they should in a try" {
+  case = each(spill_cases())
   game = played_try(Lesson { guest: case.guest, round: case.round }, case.spans)
   expect game.spills.tally() == case.lost and is_clean_try(game.night) == case.lost.is_empty()
   expect game.night.water.on_ground == case.lost.sum(row => row.1)
@@ -59,7 +61,7 @@ test "tick for tick, a try goes as its visit does in a night" (
   answers: List<(u8, u8, u8, u8)>,
 ) {
   set_time_limit(120s)
-  spans = answers.flat_map(((wait, dip, gap, bow)) => [Int(wait), dip % 32, gap % 100, bow % 150])
+  spans = spans_of(answers)
   var tried = lesson.new_try()
   var real = model_game(turn_of(lesson.guest, lesson.round - 1), :signaling)
   play_from_lamp(edit tried, [])

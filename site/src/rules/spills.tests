@@ -1,6 +1,6 @@
 import ./playing {
-  button_for, listed_beat, model_game, owners_cases, owners_late_cases, play, play_from_lamp,
-  turn_of,
+  button_for, late_spill_cases, listed_beat, model_game, play, play_from_lamp, spans_of,
+  spill_cases, turn_of,
 }
 import ./practice { Lesson }
 import ./water { fall_time }
@@ -14,14 +14,14 @@ fn spills_from(number: Size, spans: [Int]) -> Spills {
   game.spills
 }
 
-test "the owner's cases lose what they should in a night" {
-  case = owners_cases()[each(0..13)]
+test "the worked cases lose what they should in a night" {
+  case = each(spill_cases())
   expect spills_from(turn_of(case.guest, case.round - 1), case.spans).tally() == case.lost
 }
 
 // A visit that loses nothing had no apology, so its bow was returned.
-test "the owner's cases for the late rounds lose what they should" {
-  case = owners_late_cases()[each(0..12)]
+test "the worked cases for the late rounds lose what they should" {
+  case = each(late_spill_cases())
   expect spills_from(turn_of(case.guest, case.round - 1), case.spans).tally() == case.lost
 }
 
@@ -66,8 +66,8 @@ test "a dip with an empty dish isn't his latest toss" {
 }
 
 // This shows that a real night and a real try meet the conditions of `play_side_by_side`.
-test "the owner's cases can be played side by side" {
-  case = owners_cases()[each(0..13)]
+test "the worked cases can be played side by side" {
+  case = each(spill_cases())
   var tried = Lesson { guest: case.guest, round: case.round }.new_try()
   var real = model_game(tried.night.visit.number, :signaling)
   play_from_lamp(edit tried, [])
@@ -75,7 +75,7 @@ test "the owner's cases can be played side by side" {
   expect tried.night.is_over() and real.spills.tally() == case.lost
 }
 
-// A slow model, from the owner's words. `nights` has the night after each tick so far.
+// A slow model, from README.md's words. `nights` has the night after each tick so far.
 fn model_reason(nights: [Night], is_poured: Bool) -> Reason {
   now = nights.size - 1
   if nights[now - 1].visit.stage == :apology { return :apology }
@@ -105,7 +105,7 @@ test "each drop gets the reason that a slow model gives it" (
   number: u8,
   answers: List<(u8, u8, u8, u8)>,
 ) {
-  spans = answers.flat_map(((wait, dip, gap, bow)) => [Int(wait), dip % 32, gap % 100, bow % 150])
+  spans = spans_of(answers)
   var game = Game { night: Night(first_guest: number % 104) }, expected = List<Loss>()
   var nights: List<Night> = [game.night]
   for is_held in button_for([80]) + button_for(spans) {

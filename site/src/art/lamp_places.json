@@ -1,0 +1,1 @@
+[[46, 128], [60, 128], [74, 128]]
