@@ -27,7 +27,8 @@ new MutationObserver(changes => {
 }).observe(document, { subtree: true, attributeFilter: ["aria-label"] });
 """
 
-KEYS = {"space": (" ", "Space", 32), "down": ("ArrowDown", "ArrowDown", 40), "p": ("p", "KeyP", 80)}
+KEYS = {"space": (" ", "Space", 32), "down": ("ArrowDown", "ArrowDown", 40),
+        "p": ("p", "KeyP", 80), "m": ("m", "KeyM", 77)}
 MOUSE_BUTTONS = {"left": 1, "right": 2, "middle": 4}
 PICTURE = {"x": 100, "y": 100}
 CAPTION = {"x": 5, "y": 495}

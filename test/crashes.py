@@ -3,17 +3,7 @@
 import time
 
 from chromium import check
-
-
-def night_of_10(browser):
-    browser.begin()
-    return browser.pour_dry(1500)
-
-
-def night_of_30(browser):
-    browser.begin()
-    browser.press("space", 3000, 3100)
-    return browser.pour_dry(5300)
+from plays import BEST, night_of_10, night_of_30
 
 
 def finished_night(browser):
@@ -25,8 +15,6 @@ def finished_night(browser):
     time.sleep(1.5)
     return tallies + [night_of_30(browser)]
 
-
-BEST = "That's your best night yet!"
 
 check([
     ([f"10 applause. {BEST}", f"30 applause. {BEST}",

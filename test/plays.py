@@ -1,6 +1,7 @@
 """What several scripts play in a browser, and what they expect of it."""
 
 AT_REST = "The kappa is upright. Drops: 60 in the dish, 0 in the air, 0 on the ground."
+BEST = "That's your best night yet!"
 
 FOCUS = {
     "nothing": lambda browser: None,
@@ -22,3 +23,14 @@ def busy_dip(browser, control, focus, length, busy_from, busy_for, is_paused=Fal
         released_at += 800
     browser.change(control, False, released_at)
     return browser.toss(released_at)
+
+
+def night_of_10(browser):
+    browser.begin()
+    return browser.pour_dry(1500)
+
+
+def night_of_30(browser):
+    browser.begin()
+    browser.press("space", 3000, 3100)
+    return browser.pour_dry(5300)

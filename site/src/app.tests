@@ -1,5 +1,6 @@
 // The page as a whole. Each part of the game has its own tests in page_tests/.
-import test_tabs { css, wait }
+import test_tabs { BrowserTab, css, wait }
+import ./page_tests/moves { hold_space }
 import ./page_tests/tabs { begin_night, begin_practice, open_page }
 
 with test_tabs
@@ -55,4 +56,52 @@ test "pressing things at random in practice breaks nothing" {
   tab = begin_practice("the grandmother, round 7")
   tab.press("space")
   tab.run_random_steps(30)
+}
+
+fn pad_of(tab: BrowserTab) -> List<Text> { tab.texts(css(".pad")) }
+
+test "on a phone, the pad says what a press would do in a night" {
+  tab = open_page(:tiny)
+  tab.resize(390, 800)
+  expect pad_of(tab) == ["Begin"]
+  tab.press("space")
+  expect pad_of(tab) == ["Hold to bend"]
+  tab.press("p")
+  expect pad_of(tab) == ["Go on"]
+  tab.press("p")
+
+  // The dish runs dry between two frames, so the tally appears at this release.
+  hold_space(tab, 3900ms)
+  expect pad_of(tab) == ["Good night"]
+  wait(1190ms)
+  expect pad_of(tab) == ["Good night"]
+  wait(20ms)
+  expect pad_of(tab) == ["Play again"]
+}
+
+test "on a phone, the pad says what a press would do in practice, and the stamp card has none" {
+  tab = open_page(:tiny)
+  tab.resize(390, 800)
+  tab.click("Practice")
+  expect tab.count(css(".pad")) == 0
+  tab.click("the cook, round 1")
+  expect pad_of(tab) == ["Try"]
+  tab.press("space")
+  expect pad_of(tab) == ["Hold to bend"]
+  tab.press("p")
+  expect pad_of(tab) == ["Go on"]
+  tab.press("p")
+
+  // The verdict shows at once, and has been counted a second later.
+  tab.key_down("space")
+  for time in [4100ms, 2s] {
+    wait(time)
+    expect pad_of(tab) == ["Try again"]
+  }
+
+  tab.key_up("space")
+  tab.click("Show me")
+  expect pad_of(tab) == ["Watch him"]
+  tab.press("p")
+  expect pad_of(tab) == ["Watch him"] and tab.is_visible("Resume")
 }

@@ -1,3 +1,4 @@
+import ../rules/answer { model_holds }
 import ../rules/playing { model_game, play, play_from_lamp, played_try }
 import ../rules/spills { Reason }
 import ./reading { shows }
@@ -14,6 +15,26 @@ test "the ending tallies the night" {
   expect shows(picture, "APPLAUSE             890", :ink)
   expect shows(picture, "BEST NIGHT          1250", :ink)
   expect shows(picture, "A POLITE KAPPA", :ink)
+}
+
+test "the ribbon gives him a reputation by the bows that he returned" {
+  (bows, words) = each(
+    (2, "A RATHER PARCHED KAPPA"),
+    (3, "A KAPPA WHO MEANS WELL"),
+    (8, "A KAPPA WHO MEANS WELL"),
+    (17, "A POLITE KAPPA"),
+    (18, "A VERY POLITE KAPPA"),
+    (35, "A VERY POLITE KAPPA"),
+    (36, "THE PRIDE OF THE RIVER"),
+    (62, "THE PRIDE OF THE RIVER"),
+    (63, "A LEGEND OF GOOD MANNERS"),
+  )
+
+  var game = Game {}
+  while game.night.bows_returned < bows { play(edit game, model_holds(game.night.visit), 1) }
+  var picture = Picture(216)
+  draw_ending(edit picture, game, 0)
+  expect shows(picture, words, :ink)
 }
 
 test "every reputation can be lettered, and fits its ribbon" {

@@ -33,3 +33,10 @@ test "water that's been tossed still counts, and water that's been poured doesn'
     ".www....w..",
   ]
 }
+
+test "the count of drops turns red at 12" {
+  (drops, color) = each((13, Color.water), (12, Color.red))
+  var game = Game {}
+  while game.night.water.kept() > drops { play(edit game, true, 1) }
+  expect shows(scoreboard_of(game, 216), "{drops}", color)
+}

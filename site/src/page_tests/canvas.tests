@@ -1,7 +1,8 @@
 // What the canvas shows.
 import test_tabs { BrowserTab, css, wait }
 import ../art/drops { flight_position }
-import ../art/picture { Color, pixel }
+import ../art/font { text_width, write }
+import ../art/picture { Color, Picture, pixel }
 import ../rules/night { Night }
 import ../rules/playing { hold, rest }
 import ./moves { hold_space }
@@ -106,4 +107,28 @@ test "no frame is blank on any screen, as the window grows, shrinks or turns" {
   )
 
   expect scene_of(tab) == dry
+}
+
+// Whether just these words are written across the middle of the canvas, from this row down.
+fn says(tab: BrowserTab, words: Str, top: Int, color: Color, scale: Int = 1) -> Bool {
+  (width, left) = (text_width(words, scale), -text_width(words, scale) / 2)
+  var sample = Picture(216)
+  write(edit sample, words, left, top, :cream, scale)
+  every row in 0..7 {
+    every column in -4..width / scale + 4 {
+      (x, y) = (left + scale * column, top + scale * row)
+      (color_at(tab, x, y) == color) == (sample.at(x, y) == :cream)
+    }
+  }
+}
+
+test "a pause's card says how to go on, with or without a press to carry on" {
+  set_time_limit(120s)
+  (is_held, prompt) =
+    each((false, "PRESS SPACE OR TAP TO GO ON"), (true, "PRESS AND HOLD TO GO ON"))
+  tab = begin_night()
+  if is_held { tab.key_down("space") }
+  tab.press("p")
+  wait(100ms)
+  expect says(tab, "PAUSED", 46, :ink, scale: 2) and says(tab, prompt, 257, :gold)
 }

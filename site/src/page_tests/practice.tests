@@ -93,3 +93,28 @@ test "Show me plays a clean try, whatever is pressed, and can be paused" {
   expect caption_of(tab) == "Practice: Press to try the mayor in round 7."
     and tab.is_visible("Show me")
 }
+
+test "the keys move about the stamp card, and stop at its edges" {
+  tab = open_page(:tiny)
+  tab.click("Practice")
+  for (key, square) in [
+    ("up", "the child, round 1"),
+    ("left", "the child, round 1"),
+    ("end", "the child, round 7"),
+    ("right", "the child, round 7"),
+    ("down", "the cook, round 7"),
+    ("home", "the cook, round 1"),
+    ("ctrl+end", "the mayor, round 7"),
+    ("down", "the mayor, round 7"),
+    ("right", "the mayor, round 7"),
+  ] {
+    tab.press(key)
+    expect tab.is_focused(square)
+  }
+}
+
+test "in a try, the fox's caption says nothing of applause" {
+  tab = begin_practice("the fox, round 1")
+  tab.press("space")
+  expect caption_of(tab) == "Practice: The fox counts quickly. Dip, let go, bow, catch."
+}

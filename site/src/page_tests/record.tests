@@ -150,3 +150,14 @@ test "practice leaves the record alone, and nothing of it is carried into a nigh
   expect finish(tab) == "0 applause. Your best is 10." and record_of(tab) == "10"
   expect account_in(tab) == "Drops lost: Held too long 60. {let_go_sooner}"
 }
+
+test "a record that has been overwritten with a word comes back from its backup" {
+  tab = begin_night(:tiny)
+  nod_to_child(tab)
+  expect finish(tab) == "10 applause. That's your best night yet!"
+  tab.store(:local, "best-applause", "cucumber")
+  tab.reload()
+  tab.press("space")
+  nod_to_child(tab)
+  expect finish(tab) == "10 applause. Your best is 10."
+}

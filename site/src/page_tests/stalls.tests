@@ -149,3 +149,33 @@ test "a night that runs dry just before a release in a stall still ends"
 
   expect caption_of(tab).starts_with("He returned 0 bows")
 }
+
+// Gives ten frames a second until Show me ends, and returns how long that took.
+fn watch_to_the_end(tab: BrowserTab) -> Int {
+  for time in 0..10_000 by 100 {
+    expect scene_of(tab).ends_with(" 0 on the ground.")
+    if caption_of(tab) == "Practice: Press to try the cook in round 7." { return time }
+    next_frame(100)
+  }
+
+  panic("Show me didn't end")
+}
+
+test "Show me waits for a stall, and ignores what's pressed in it" with Frames = ChosenFrames {} {
+  set_time_limit(120s)
+  tab = begin_practice("the cook, round 7")
+  tab.click("Show me")
+  usual_length = watch_to_the_end(tab)
+
+  tab.click("Show me")
+  for _ in 0..2 { next_frame(600) }
+  freeze(tab, Stall {
+    length: 2000,
+    is_heard_late: each(false, true),
+    moves: [(300, :down(:space)), (380, :up(:space)), (1300, :down(:space))],
+  })
+
+  for _ in 0..2 { next_frame(400) }
+  tab.key_up("space")
+  expect 4000 + watch_to_the_end(tab) == usual_length + 2000
+}

@@ -127,3 +127,14 @@ test "the record and the stamps from an earlier release stay" {
   expect finish(tab) == "10 applause. Your best is 500."
   expect stamps_in(tab) == ["the cook, round 1", "the monk, round 5"]
 }
+
+test "the count goes on past three, and an unclean try after that takes no stamp away" {
+  set_time_limit(120s)
+  tab = begin_practice("the child, round 1")
+  for _ in 0..4 { play_try(tab, [85, 6]) }
+  expect caption_of(tab) == "Practice: A clean try! That's 4 in a row. The stamp is yours!"
+  tab.press("space")
+  wait(11s)
+  expect caption_of(tab) == "Practice: He lost 12 drops, so he has none in a row."
+  expect stamps_in(tab) == ["the child, round 1"]
+}

@@ -73,7 +73,11 @@ pub fn stamps_in(tab: BrowserTab) -> List<Text> {
 pub fn color_at(tab: BrowserTab, x: Int, y: Int) -> Color {
   box = tab.bounding_box(css("canvas"))
   scale = box.height / 270.0
-  seen = tab.color_at(css("canvas"), box.width / 2.0 + scale * F64(x), scale * (F64(y) + 0.5))
+
+  // In a picture of odd width, column 0 is astride the middle.
+  width = tab.attribute(css("canvas"), "width")?.to_int() else panic("the canvas has no width")
+  (across, down) = (scale * (F64(x) + 0.5 * F64(1 - width % 2)), scale * (F64(y) + 0.5))
+  seen = tab.color_at(css("canvas"), box.width / 2.0 + across, down)
   Color.all.first_where(
     color => (color.r, color.g, color.b, 255) == (seen.r, seen.g, seen.b, seen.a)
   ) else panic("the canvas has a ninth color")
