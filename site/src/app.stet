@@ -4,6 +4,7 @@ import icons { Icon }
 import widgets/shortcuts { Command }
 import ./captions { account_of, caption_for, caption_for_try }
 import ./key_times { key_time, note_key_times }
+import ./phase { Phase }
 import ./play { BrowserWindowEvents, WindowEvents }
 import ./rules/practice { is_clean_try }
 import ./rules/timeline { to_micros }
@@ -27,8 +28,7 @@ var listener = shortcuts.Listener()
 live caption = match play.phase {
   :title =>
     "Hold to bend, and let go to spring up. Toss the water, bow beneath it, and rise for the catch."
-  :playing | :paused if play.is_showing =>
-    "Practice: Watch when he holds the button, and when he lets go."
+  :showing | :show_paused => "Practice: Watch when he holds the button, and when he lets go."
   :playing | :paused if play.timeline.game.night.only_visit is some(number) =>
     "Practice: {caption_for_try(number, play.timeline.game.night.visit)}"
   :playing | :paused => caption_for(play.timeline.game.night.visit)
@@ -38,11 +38,7 @@ live caption = match play.phase {
   :judging | :judged => "Practice: {verdict_on_try()}"
 }
 
-live account = if play.phase is :ending | :over | :judging | :judged {
-  account_of(play.timeline.game.spills)
-} else {
-  ""
-}
+live account = if play.phase.has_ended() { account_of(play.timeline.game.spills) } else { "" }
 
 fn summary() -> Text {
   game = play.timeline.game
@@ -80,7 +76,7 @@ view Page() {
       <p role="status">{@caption}</p>
       <div class="sr-only account" aria-live="polite">{@account}</div>
       <PracticeButtons/>
-      if play.phase is :ready | :judging | :judged { <ShowMeButton/> } else { <PauseButton/> }
+      if play.phase.is_between_tries() { <ShowMeButton/> } else { <PauseButton/> }
       <MuteButton/>
     </footer>
   </main>
@@ -124,9 +120,7 @@ view Stage() {
   >
     <Screen/>
     if pad_label(play.phase) is some(label) {
-      <div class="pad" class.held={play.phase == :playing and play.timeline.is_held}>
-        {if play.is_showing { "Watch him" } else { label }}
-      </div>
+      <div class="pad" class.held={play.phase.is_running() and play.timeline.is_held}>{label}</div>
     }
   </div>
 }
@@ -148,15 +142,16 @@ fn follow_left_button(event: PointerEvent) {
   }
 }
 
-table pad_label(phase: play.Phase) -> Str? {
-  :title              => "Begin"
-  :playing            => "Hold to bend"
-  :paused             => "Go on"
-  :ending             => "Good night"
-  :over               => "Play again"
-  :picking            => none
-  :ready              => "Try"
-  :judging or :judged => "Try again"
+table pad_label(phase: Phase) -> Str? {
+  :title                   => "Begin"
+  :playing                 => "Hold to bend"
+  :paused                  => "Go on"
+  :ending                  => "Good night"
+  :over                    => "Play again"
+  :picking                 => none
+  :ready                   => "Try"
+  :showing or :show_paused => "Watch him"
+  :judging or :judged      => "Try again"
 }
 
 view PracticeButtons() {
@@ -172,7 +167,7 @@ view PracticeButtons() {
       <Icon name={icons.stamp}/>
       "Pick"
     </button>
-  } else if play.phase is :title | :ending | :over {
+  } else if not play.phase.is_under_way() {
     <button on.click={play.go_to_picker(to_micros(event.time_stamp))}>
       <Icon name={icons.stamp}/>
       "Practice"
@@ -189,10 +184,10 @@ view ShowMeButton() {
 
 view PauseButton() {
   <button
-    disabled={play.phase is not :playing | :paused}
+    disabled={not play.phase.is_under_way()}
     on.click={play.toggle_pause(to_micros(event.time_stamp))}
   >
-    if play.phase == :paused {
+    if play.phase.is_paused() {
       <Icon name={icons.play}/>
       "Resume"
     } else {

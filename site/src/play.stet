@@ -1,6 +1,7 @@
 // The game that's being played, and the one button that plays it.
 import browser
 import ./music { notes_for }
+import ./phase { Phase }
 import ./rules/answer { model_holds }
 import ./rules/events { Event }
 import ./rules/game { Game }
@@ -10,20 +11,6 @@ import ./rules/stalls { Control, Gap, Input, Pictures, Wait }
 import ./rules/timeline { Micros, Timeline, ticks_in, to_micros }
 import ./saved
 import ./sound
-
-pub type Phase =
-  | title
-  | playing
-  | paused
-  // The button does nothing while a night is ending, so that a late press can't skip the tally.
-  | ending
-  | over
-  // The rest belong to practice.
-  | picking
-  | ready
-  // A try's verdict is showing, but a press that's heard late could still take it back.
-  | judging
-  | judged
 
 pub var phase = Phase.title
 pub var timeline = demonstration(0)
@@ -41,9 +28,6 @@ pub live in_a_row = if @phase == :judging {
   @practice.in_a_row
 }
 
-// He's playing this try by himself, for Show me.
-pub var is_showing = false
-
 // The ticks since the page opened, by which the scenery moves.
 pub var clock = 0
 
@@ -56,11 +40,9 @@ var wait: Wait? = none
 var saved_applause: Int? = none
 
 // The game has the button just while a control is down, and the page ends the night when it does.
-tested claim if @phase is :playing | :judging and not @is_showing {
-  @timeline.is_held == not @held.is_empty()
-}
+tested claim if @phase.follows_button() { @timeline.is_held == not @held.is_empty() }
 
-tested claim (@phase is :ending | :over | :judging | :judged) == @timeline.game.night.is_over()
+tested claim @phase.has_ended() == @timeline.game.night.is_over()
 
 fn now() -> Micros { to_micros(window.performance.now()) }
 
@@ -71,13 +53,14 @@ pub fn advance_to(frame: Micros) {
     wait_through(gap)
   }
 
-  if @phase == :paused { return }
+  if @phase.is_paused() { return }
   time = gap.to
   @clock = ticks_in(time)
-  if @phase == :title { demonstrate(time) }
-  if @is_showing {
+  if @phase == :title {
+    demonstrate(time)
+  } else if @phase == :showing {
     show_to(time)
-  } else if @phase is :playing | :judging {
+  } else if @phase.follows_button() {
     follow(@timeline.advance_to(time))
   }
 }
@@ -114,8 +97,8 @@ fn is_in_stall(input: Input, time: Micros) -> Bool {
 
 fn prepare_to_wait(gap: Gap) {
   if @wait?.since == gap.from { return }
-  @wait = if @phase is :playing | :paused {
-    Wait(gap.from, @timeline, @held, @phase == :paused)
+  @wait = if @phase.is_under_way() {
+    Wait(gap.from, @timeline, @held, @phase.is_paused())
   } else {
     none
   }
@@ -126,13 +109,16 @@ fn wait_through(stall: Gap) {
   events = if edit @wait is some(wait) { wait.take_events() } else { return }
   waited = copy @wait else return
   @held = waited.held
-
-  // A night's end isn't taken back, and nor is a try that has been judged.
-  if @phase is not :playing | :paused | :judging { return }
+  if not @phase.can_be_taken_back() { return }
   @timeline = waited.timeline
-  @phase = if waited.is_paused { :paused } else { :playing }
   follow(events)
-  if @phase == :playing { resume(max(stall.to, @timeline.latest_time)) }
+  if waited.is_paused {
+    count_any_verdict()
+    @phase = @phase.on_pause()
+  } else if @phase.is_under_way() {
+    resume(max(stall.to, @timeline.latest_time))
+  }
+
   if not stall.has_ended { return }
   for control in waited.put_off { begin_press(control, stall.to) }
 }
@@ -145,7 +131,6 @@ pub fn press(control: Control, time: Micros) {
 fn begin_press(control: Control, time: Micros) {
   match @phase {
     :title | :over => begin_night(time)
-    :playing if @is_showing => {}
     :playing => {
       @held.add(control)
       follow(@timeline.set_button(true, time))
@@ -153,10 +138,11 @@ fn begin_press(control: Control, time: Micros) {
     :ready | :judging | :judged => press_between_tries(control, time)
     :paused => {
       // If the pause broke off a press, this one carries it on.
-      if @timeline.is_held and not @is_showing { @held.add(control) }
+      if @timeline.is_held { @held.add(control) }
       resume(time)
     }
-    :ending | :picking => {}
+    :show_paused => resume(time)
+    :ending | :picking | :showing => {}
   }
 }
 
@@ -166,27 +152,23 @@ fn press_between_tries(control: Control, time: Micros) {
 
   // If this press came before the try's end, the try goes on.
   if @phase == :judging { follow(@timeline.set_button(true, time)) }
-  if is_fresh and @phase is :ready | :judged { begin(@lesson.new_try(), :playing, time) }
+  if is_fresh and @phase.awaits_try() { begin(@lesson.new_try(), :playing, time) }
 }
 
 pub fn release(control: Control, time: Micros) {
   sound.wake()
   if is_in_stall(:release(control), time) { return }
   @held.swap_remove(control)
-  if @is_showing { return }
-  if @phase is :playing | :judging and @held.is_empty() {
-    follow(@timeline.set_button(false, time))
-  }
+  if @phase.follows_button() and @held.is_empty() { follow(@timeline.set_button(false, time)) }
 }
 
 pub fn toggle_pause(time: Micros) {
   if is_in_stall(:toggle_pause, time) { return }
-  if @phase == :paused { resume(time) } else { pause(time) }
+  if @phase.is_paused() { resume(time) } else { pause(time) }
 }
 
-// Each way out of a try begins with a pause, which counts the try if it has ended.
 pub fn go_to_picker(time: Micros) {
-  pause(time)
+  settle_at(time)
   end_night.stop()
   begin(@lesson.new_try(), :picking, time)
 }
@@ -197,15 +179,18 @@ pub fn pick(lesson: Lesson, time: Micros) {
 }
 
 pub fn show_me(time: Micros) {
-  pause(time)
-  if @phase is not :ready | :judged { return }
-  sound.wake()
-  begin(@lesson.new_try(), :playing, time)
-  @is_showing = true
+  settle_at(time)
+  if @phase.awaits_try() {
+    sound.wake()
+    begin(@lesson.new_try(), :showing, time)
+  } else {
+    // The click was heard late, and has taken a verdict back. That try has yet to be finished.
+    @phase = @phase.on_pause()
+  }
 }
 
 pub fn go_to_title(time: Micros) {
-  pause(time)
+  settle_at(time)
   begin(demonstration(time).game, :title, time)
 }
 
@@ -218,20 +203,28 @@ fn begin(game: Game, phase: Phase, time: Micros) {
   @timeline = Timeline(game, time)
   @held = Set()
   @wait = none
-  @is_showing = false
   @phase = phase
 }
 
+// Brings the game to just this moment. No press from before it is still to be heard.
+fn settle_at(time: Micros) {
+  if @phase == :showing {
+    show_to(time)
+  } else if @phase.follows_button() {
+    follow(@timeline.stop_at(time))
+    count_any_verdict()
+  }
+}
+
 fn pause(time: Micros) {
-  if @phase is not :playing | :judging { return }
-  @phase = :paused
-  if @is_showing { show_to(time) } else { follow(@timeline.stop_at(time)) }
+  settle_at(time)
+  @phase = @phase.on_pause()
 }
 
 fn resume(time: Micros) {
-  @phase = :playing
+  @phase = @phase.on_resume()
   @timeline.skip_to(time)
-  if @held.is_empty() and not @is_showing { follow(@timeline.set_button(false, time)) }
+  if @phase.follows_button() and @held.is_empty() { follow(@timeline.set_button(false, time)) }
 }
 
 // A test's browser can't lose the focus without hiding its tab. This lets a test do just that.
@@ -267,7 +260,7 @@ fn leave(time: Micros) {
   @wait = none
 
   // The page may never run again. Frames don't save, since a late press can undo what they earn.
-  if @phase == :paused { _ = save_applause() }
+  if @phase.is_paused() { _ = save_applause() }
 }
 
 // Returns whether this night beats every other.
@@ -289,17 +282,21 @@ fn sound_out(events: [Event]) {
   for note in events.flat_map(notes_for) { sound.play(note) }
 }
 
-// A pause has settled the ticks, so an end that it leaves standing is sure too.
+// A verdict shows as soon as the try ends, but isn't counted while a late press could take it back.
 fn judge_try() {
-  if not @timeline.game.night.is_over() {
-    if @phase == :judging { @phase = :playing }
-  } else if @phase == :paused or @timeline.has_surely_ended() {
-    @phase = :judged
-    @practice = @practice.after_try(@timeline.game.night)
-    if @practice.has_earned_stamp() { saved.add_stamp(@practice) }
-  } else {
+  if @timeline.game.night.is_over() {
     @phase = :judging
+    if @timeline.has_surely_ended() { count_any_verdict() }
+  } else if @phase == :judging {
+    @phase = :playing
   }
+}
+
+fn count_any_verdict() {
+  if @phase != :judging { return }
+  @phase = :judged
+  @practice = @practice.after_try(@timeline.game.night)
+  if @practice.has_earned_stamp() { saved.add_stamp(@practice) }
 }
 
 action end_night() {

@@ -77,11 +77,12 @@ fn draw_card(edit frame: Picture) {
     draw_practice_sign(edit frame, play.in_a_row, saved.stamps.has(play.lesson))
   }
 
-  if play.is_showing { draw_show_me(edit frame, play.timeline.is_held) }
+  if play.phase.is_show_me() { draw_show_me(edit frame, play.timeline.is_held) }
   match play.phase {
     :title => draw_title(edit frame, play.clock)
-    :playing | :picking => {}
-    :paused => draw_pause(edit frame, play.timeline.is_held and not play.is_showing)
+    :playing | :picking | :showing => {}
+    :paused => draw_pause(edit frame, is_mid_press: play.timeline.is_held)
+    :show_paused => draw_pause(edit frame, is_mid_press: false)
     :ending | :over => draw_ending(edit frame, play.timeline.game, saved.best_applause)
     :ready => draw_lesson(edit frame, play.lesson)
     :judging | :judged =>
