@@ -2,10 +2,13 @@
 import browser
 import icons { Icon }
 import widgets/shortcuts { Command }
+import ./best_night
 import ./captions { account_of, caption_for, caption_for_try }
+import ./inputs
 import ./key_times { key_time, note_key_times }
+import ./leaving { BrowserWindowEvents, WindowEvents }
 import ./phase { Phase }
-import ./play { BrowserWindowEvents, WindowEvents }
+import ./play
 import ./rules/practice { is_clean_try }
 import ./rules/timeline { to_micros }
 import ./saved
@@ -43,7 +46,7 @@ live account = if play.phase.has_ended() { account_of(play.timeline.game.spills)
 fn summary() -> Text {
   game = play.timeline.game
   bows = game.night.bows_returned.with_noun("bow", "bows")
-  verdict = if play.is_new_best {
+  verdict = if best_night.is_new_best {
     "That's your best night yet!"
   } else {
     "Your best is {saved.best_applause}."
@@ -91,10 +94,10 @@ fn is_game_key(event: KeyEvent) -> Bool {
 fn press_key(event: KeyEvent) {
   if is_game_key(event) { event.prevent_default() }
   if event.repeat { return }
-  if is_game_key(event) { play.press(:keyboard(event.key), key_time(event)) }
+  if is_game_key(event) { inputs.press(:keyboard(event.key), key_time(event)) }
   shortcut = @listener.press(event, commands) else return
   match shortcut {
-    :pause => play.toggle_pause(key_time(event))
+    :pause => inputs.toggle_pause(key_time(event))
     :mute => saved.toggle_sound()
   }
 }
@@ -102,7 +105,7 @@ fn press_key(event: KeyEvent) {
 fn release_key(event: KeyEvent) {
   if not is_game_key(event) { return }
   event.prevent_default()
-  play.release(:keyboard(event.key), key_time(event))
+  inputs.release(:keyboard(event.key), key_time(event))
 }
 
 // The whole stage is the button. With a handler for moves, it hears a release outside its edges
@@ -111,11 +114,13 @@ view Stage() {
   <div
     class="stage"
     on.pointerdown={
-      if event.button == 0 { play.press(:pointer(event.id), to_micros(event.time_stamp)) }
+      if event.button == 0 {
+        inputs.press(:pointer(event.id), to_micros(event.time_stamp))
+      }
     }
     on.pointermove={follow_left_button(event)}
-    on.pointerup={play.release(:pointer(event.id), to_micros(event.time_stamp))}
-    on.pointercancel={play.release(:pointer(event.id), to_micros(event.time_stamp))}
+    on.pointerup={inputs.release(:pointer(event.id), to_micros(event.time_stamp))}
+    on.pointercancel={inputs.release(:pointer(event.id), to_micros(event.time_stamp))}
     on.contextmenu.prevent={}
   >
     <Screen/>
@@ -132,13 +137,13 @@ fn follow_left_button(event: PointerEvent) {
   (is_left_down, is_another_down) = (mouse.buttons % 2 == 1, mouse.buttons > 1)
   if not is_another_down { return }
   if is_left_down {
-    play.press(:pointer(event.id), to_micros(event.time_stamp))
+    inputs.press(:pointer(event.id), to_micros(event.time_stamp))
 
     // The other may have gone down outside the stage. This fails if they're all up again by now.
     target = mouse.target_element else return
     target.set_pointer_capture(event.id) catch _ {}
   } else {
-    play.release(:pointer(event.id), to_micros(event.time_stamp))
+    inputs.release(:pointer(event.id), to_micros(event.time_stamp))
   }
 }
 
@@ -185,7 +190,7 @@ view ShowMeButton() {
 view PauseButton() {
   <button
     disabled={not play.phase.is_under_way()}
-    on.click={play.toggle_pause(to_micros(event.time_stamp))}
+    on.click={inputs.toggle_pause(to_micros(event.time_stamp))}
   >
     if play.phase.is_paused() {
       <Icon name={icons.play}/>

@@ -1,20 +1,21 @@
 // The game that's being played, and the one button that plays it.
-import browser
-import ./music { notes_for }
+import ./best_night
 import ./phase { Phase }
 import ./rules/answer { model_holds }
 import ./rules/events { Event }
 import ./rules/game { Game }
 import ./rules/night { Night }
 import ./rules/practice { Lesson, Practice }
-import ./rules/stalls { Control, Gap, Input, Pictures, Wait }
-import ./rules/timeline { Micros, Timeline, ticks_in, to_micros }
+import ./rules/stalls { Control, Input, Wait }
+import ./rules/timeline { Micros, Timeline, ticks_in }
 import ./saved
 import ./sound
 
 pub var phase = Phase.title
 pub var timeline = demonstration(0)
-pub var is_new_best = false
+
+// This tells one game from the next.
+pub var games_begun = 0
 
 pub var practice = Practice(Lesson { guest: :child, round: 1 })
 pub live lesson = @practice.lesson
@@ -33,28 +34,13 @@ pub var clock = 0
 
 var held = Set<Control>()
 
-var pictures = Pictures()
-var wait: Wait? = none
-
-// What this night last offered for the record.
-var saved_applause: Int? = none
-
 // The game has the button just while a control is down, and the page ends the night when it does.
 tested claim if @phase.follows_button() { @timeline.is_held == not @held.is_empty() }
 
 tested claim @phase.has_ended() == @timeline.game.night.is_over()
 
-fn now() -> Micros { to_micros(window.performance.now()) }
-
-pub fn advance_to(frame: Micros) {
-  gap = @pictures.add(frame, now())
-  if gap.is_stall() {
-    prepare_to_wait(gap)
-    wait_through(gap)
-  }
-
+pub fn advance_to(time: Micros) {
   if @phase.is_paused() { return }
-  time = gap.to
   @clock = ticks_in(time)
   if @phase == :title {
     demonstrate(time)
@@ -66,7 +52,7 @@ pub fn advance_to(frame: Micros) {
 }
 
 fn show_to(time: Micros) {
-  sound_out(@timeline.show_to(time))
+  sound.play_events(@timeline.show_to(time))
   if @timeline.game.night.is_over() { begin(@lesson.new_try(), :ready, time) }
 }
 
@@ -81,54 +67,16 @@ fn demonstrate(time: Micros) {
   if @timeline.game.night.is_over() { @timeline = demonstration(time) }
 }
 
-// Returns whether this is known to have come in a stall, in a night or a try. If so, it has been
-// dealt with.
-fn is_in_stall(input: Input, time: Micros) -> Bool {
-  gap = @pictures.gap_at(time, now()) else {
-    @wait = none
-    return false
-  }
-
-  prepare_to_wait(gap)
-  if edit @wait is some(wait) { wait.hear(input, time) } else { return false }
-  if gap.is_stall() { wait_through(gap) }
-  gap.is_stall()
-}
-
-fn prepare_to_wait(gap: Gap) {
-  if @wait?.since == gap.from { return }
-  @wait = if @phase.is_under_way() {
-    Wait(gap.from, @timeline, @held, @phase.is_paused())
-  } else {
-    none
+pub fn act_on(input: Input, time: Micros) {
+  match input {
+    :press(control) => press(control, time)
+    :release(control) => release(control, time)
+    :toggle_pause if @phase.is_paused() => resume(time)
+    :toggle_pause | :leave => pause(time)
   }
 }
 
-// A stall's presses may be heard after its end, so this starts again from the wait for each one.
-fn wait_through(stall: Gap) {
-  events = if edit @wait is some(wait) { wait.take_events() } else { return }
-  waited = copy @wait else return
-  @held = waited.held
-  if not @phase.can_be_taken_back() { return }
-  @timeline = waited.timeline
-  follow(events)
-  if waited.is_paused {
-    count_any_verdict()
-    @phase = @phase.on_pause()
-  } else if @phase.is_under_way() {
-    resume(max(stall.to, @timeline.latest_time))
-  }
-
-  if not stall.has_ended { return }
-  for control in waited.put_off { begin_press(control, stall.to) }
-}
-
-pub fn press(control: Control, time: Micros) {
-  sound.wake()
-  if not is_in_stall(:press(control), time) { begin_press(control, time) }
-}
-
-fn begin_press(control: Control, time: Micros) {
+fn press(control: Control, time: Micros) {
   match @phase {
     :title | :over => begin_night(time)
     :playing => {
@@ -155,16 +103,9 @@ fn press_between_tries(control: Control, time: Micros) {
   if is_fresh and @phase.awaits_try() { begin(@lesson.new_try(), :playing, time) }
 }
 
-pub fn release(control: Control, time: Micros) {
-  sound.wake()
-  if is_in_stall(:release(control), time) { return }
+fn release(control: Control, time: Micros) {
   @held.swap_remove(control)
   if @phase.follows_button() and @held.is_empty() { follow(@timeline.set_button(false, time)) }
-}
-
-pub fn toggle_pause(time: Micros) {
-  if is_in_stall(:toggle_pause, time) { return }
-  if @phase.is_paused() { resume(time) } else { pause(time) }
 }
 
 pub fn go_to_picker(time: Micros) {
@@ -196,13 +137,13 @@ pub fn go_to_title(time: Micros) {
 
 fn begin_night(time: Micros) {
   begin(Game {}, :playing, time)
-  @saved_applause = none
+  best_night.begin()
 }
 
 fn begin(game: Game, phase: Phase, time: Micros) {
   @timeline = Timeline(game, time)
   @held = Set()
-  @wait = none
+  @games_begun += 1
   @phase = phase
 }
 
@@ -227,59 +168,39 @@ fn resume(time: Micros) {
   if @phase.follows_button() and @held.is_empty() { follow(@timeline.set_button(false, time)) }
 }
 
-// A test's browser can't lose the focus without hiding its tab. This lets a test do just that.
-pub port WindowEvents {
-  wait_for(names: List<Text>) within forever -> heard
-}
-
-pub data BrowserWindowEvents {}
-
-pub BrowserWindowEvents is WindowEvents {
-  fn wait_for(self, names: List<Text>) -> WindowEvents.wait_for {
-    await Window.wait_for(names)
-    :heard
-  }
-}
-
-// A key that's let go in another window is never reported, and would pour the dish dry.
-task pause_when_left {
-  loop {
-    match await WindowEvents.wait_for(["blur", "visibilitychange", "pagehide"]) {
-      :heard => leave(now())
-      :canceled => return
-      else => panic("the browser can't report leaving the window")
-    }
-  }
-}
-
-fn leave(time: Micros) {
-  if not is_in_stall(:leave, time) { pause(time) }
+// The player has left the window, and won't be heard letting go of anything.
+pub fn leave_unattended() {
   @held = Set()
 
-  // A hidden page draws nothing, but that mustn't take back what's saved here.
-  @wait = none
-
   // The page may never run again. Frames don't save, since a late press can undo what they earn.
-  if @phase.is_paused() { _ = save_applause() }
+  if @phase.is_paused() { best_night.save_so_far(@timeline.game) }
 }
 
-// Returns whether this night beats every other.
-fn save_applause() -> Bool {
-  game = @timeline.game
-  if game.night.is_try() { return false }
-  is_best = saved.record_applause(game, @saved_applause)
-  @saved_applause = game.score.applause
-  is_best
+// The game as it stands, for a stall to go back to. Only one that's under way waits for stalls.
+pub fn wait_from(time: Micros) -> Wait? {
+  if not @phase.is_under_way() { return none }
+  Wait(time, @timeline, @held, @phase.is_paused())
+}
+
+// Puts the game as the wait has it, and goes on from this time. Returns false if it's too late.
+pub fn go_back_to(wait: Wait, events: [Event], time: Micros) -> Bool {
+  @held = wait.held
+  if not @phase.can_be_taken_back() { return false }
+  @timeline = wait.timeline
+  follow(events)
+  if wait.is_paused {
+    count_any_verdict()
+    @phase = @phase.on_pause()
+  } else if @phase.is_under_way() {
+    resume(max(time, @timeline.latest_time))
+  }
+
+  true
 }
 
 fn follow(events: [Event]) {
   if @is_practice { judge_try() } else if events.has(:dried_up) { end_night() }
-  sound_out(events)
-}
-
-fn sound_out(events: [Event]) {
-  if saved.is_muted { return }
-  for note in events.flat_map(notes_for) { sound.play(note) }
+  sound.play_events(events)
 }
 
 // A verdict shows as soon as the try ends, but isn't counted while a late press could take it back.
@@ -302,7 +223,7 @@ fn count_any_verdict() {
 action end_night() {
   restart if running
 
-  @is_new_best = save_applause()
+  best_night.save_at_end(@timeline.game)
   @phase = :ending
   await sleep(1200ms)
   @phase = :over

@@ -1,5 +1,6 @@
 // The canvas, which shows a new picture on every frame.
 import browser
+import ./inputs
 import ./play
 import ./rules/night { Night }
 import ./rules/timeline { to_micros }
@@ -64,7 +65,7 @@ fn animate(canvas: HTMLCanvasElement) {
       image.data.update((edit bytes) => frame.write_rgba(edit bytes))
       pen.put_image_data(image, 0, 0)
       match await Frames.next() {
-        :due(time) => play.advance_to(to_micros(time))
+        :due(time) => inputs.hear_frame(to_micros(time))
         :canceled => return
         else => panic("the browser gave no frame")
       }

@@ -1,6 +1,8 @@
 // Plays notes through the browser's Web Audio.
 import browser
-import ./music { Note, Voice }
+import ./music { Note, Voice, notes_for }
+import ./rules/events { Event }
+import ./saved
 
 // `glide` is what the pitch has been multiplied by when the note ends.
 data Timbre { wave: OscillatorType, volume: F64, seconds: F64, glide: F64 }
@@ -27,7 +29,12 @@ pub action wake() {
   }
 }
 
-pub fn play(note: Note) {
+pub fn play_events(events: [Event]) {
+  if saved.is_muted { return }
+  for note in events.flat_map(notes_for) { play(note) }
+}
+
+fn play(note: Note) {
   context = @audio else return
 
   // Notes that were queued while it slept would all sound at once.

@@ -1,7 +1,7 @@
 // Pausing, and leaving the window.
 import test_tabs { wait }
+import ../leaving { WindowEvents }
 import ../screen { Frames }
-import ../play { WindowEvents }
 import ./frames { ChosenFrames, is_toss_high, next_frame, pass_time, show_frames }
 import ./moves { Grip, hold_space, look_away, set_grip }
 import ./tabs {
