@@ -1,33 +1,22 @@
-// The game that's being played, and the one button that plays it.
+// The game that's being played, and what each frame and input does to it in each phase.
 import ./best_night
 import ./phase { Phase }
-import ./rules/answer { model_holds }
+import ./rules/demonstration { demonstrate, demonstration }
 import ./rules/events { Event }
 import ./rules/game { Game }
-import ./rules/night { Night }
 import ./rules/practice { Lesson, Practice }
 import ./rules/stalls { Control, Input, Wait }
 import ./rules/timeline { Micros, Timeline, ticks_in }
 import ./saved
 import ./sound
 
+part tries
+
 pub var phase = Phase.title
-pub var timeline = demonstration(0)
+pub var timeline = Timeline(demonstration(), 0)
 
 // This tells one game from the next.
 pub var games_begun = 0
-
-pub var practice = Practice(Lesson { guest: :child, round: 1 })
-pub live lesson = @practice.lesson
-pub live is_practice = @timeline.game.night.is_try()
-
-// The count goes with the verdict that's showing, and is taken back with it. A stamp can't be taken
-// back, so it waits until the try is judged.
-pub live in_a_row = if @phase == :judging {
-  @practice.after_try(@timeline.game.night).in_a_row
-} else {
-  @practice.in_a_row
-}
 
 // The ticks since the page opened, by which the scenery moves.
 pub var clock = 0
@@ -43,28 +32,12 @@ pub fn advance_to(time: Micros) {
   if @phase.is_paused() { return }
   @clock = ticks_in(time)
   if @phase == :title {
-    demonstrate(time)
+    demonstrate(edit @timeline, time)
   } else if @phase == :showing {
     show_to(time)
   } else if @phase.follows_button() {
     follow(@timeline.advance_to(time))
   }
-}
-
-fn show_to(time: Micros) {
-  sound.play_events(@timeline.show_to(time))
-  if @timeline.game.night.is_over() { begin(@lesson.new_try(), :ready, time) }
-}
-
-// It skips the child, so that the first thing anyone sees is a toss, a bow and a catch.
-fn demonstration(time: Micros) -> Timeline { Timeline(Game { night: Night(first_guest: 1) }, time) }
-
-fn demonstrate(time: Micros) {
-  _ = @timeline.advance_to(time)
-  _ = @timeline.set_button(model_holds(@timeline.game.night.visit), time)
-
-  // It only presses on a frame, so on a very slow screen even the demonstration can run dry.
-  if @timeline.game.night.is_over() { @timeline = demonstration(time) }
 }
 
 pub fn act_on(input: Input, time: Micros) {
@@ -94,67 +67,9 @@ fn press(control: Control, time: Micros) {
   }
 }
 
-fn press_between_tries(control: Control, time: Micros) {
-  is_fresh = @held.is_empty()
-  @held.add(control)
-
-  // If this press came before the try's end, the try goes on.
-  if @phase == :judging { follow(@timeline.set_button(true, time)) }
-  if is_fresh and @phase.awaits_try() { begin(@lesson.new_try(), :playing, time) }
-}
-
 fn release(control: Control, time: Micros) {
   @held.swap_remove(control)
   if @phase.follows_button() and @held.is_empty() { follow(@timeline.set_button(false, time)) }
-}
-
-pub fn go_to_picker(time: Micros) {
-  settle_at(time)
-  end_night.stop()
-  begin(@lesson.new_try(), :picking, time)
-}
-
-pub fn pick(lesson: Lesson, time: Micros) {
-  @practice = Practice(lesson)
-  begin(lesson.new_try(), :ready, time)
-}
-
-pub fn show_me(time: Micros) {
-  settle_at(time)
-  if @phase.awaits_try() {
-    sound.wake()
-    begin(@lesson.new_try(), :showing, time)
-  } else {
-    // The click was heard late, and has taken a verdict back. That try has yet to be finished.
-    @phase = @phase.on_pause()
-  }
-}
-
-pub fn go_to_title(time: Micros) {
-  settle_at(time)
-  begin(demonstration(time).game, :title, time)
-}
-
-fn begin_night(time: Micros) {
-  begin(Game {}, :playing, time)
-  best_night.begin()
-}
-
-fn begin(game: Game, phase: Phase, time: Micros) {
-  @timeline = Timeline(game, time)
-  @held = Set()
-  @games_begun += 1
-  @phase = phase
-}
-
-// Brings the game to just this moment. No press from before it is still to be heard.
-fn settle_at(time: Micros) {
-  if @phase == :showing {
-    show_to(time)
-  } else if @phase.follows_button() {
-    follow(@timeline.stop_at(time))
-    count_any_verdict()
-  }
 }
 
 fn pause(time: Micros) {
@@ -166,6 +81,16 @@ fn resume(time: Micros) {
   @phase = @phase.on_resume()
   @timeline.skip_to(time)
   if @phase.follows_button() and @held.is_empty() { follow(@timeline.set_button(false, time)) }
+}
+
+// Brings the game to just this moment. No press from before it is still to be heard.
+fn settle_at(time: Micros) {
+  if @phase == :showing {
+    show_to(time)
+  } else if @phase.follows_button() {
+    follow(@timeline.stop_at(time))
+    count_any_verdict()
+  }
 }
 
 // The player has left the window, and won't be heard letting go of anything.
@@ -198,26 +123,27 @@ pub fn go_back_to(wait: Wait, events: [Event], time: Micros) -> Bool {
   true
 }
 
+pub fn go_to_title(time: Micros) {
+  settle_at(time)
+  begin(demonstration(), :title, time)
+}
+
+fn begin_night(time: Micros) {
+  begin(Game {}, :playing, time)
+  best_night.begin()
+}
+
+fn begin(game: Game, phase: Phase, time: Micros) {
+  @timeline = Timeline(game, time)
+  @held = Set()
+  @games_begun += 1
+  @phase = phase
+}
+
+// Acts on what has just happened in the game.
 fn follow(events: [Event]) {
   if @is_practice { judge_try() } else if events.has(:dried_up) { end_night() }
   sound.play_events(events)
-}
-
-// A verdict shows as soon as the try ends, but isn't counted while a late press could take it back.
-fn judge_try() {
-  if @timeline.game.night.is_over() {
-    @phase = :judging
-    if @timeline.has_surely_ended() { count_any_verdict() }
-  } else if @phase == :judging {
-    @phase = :playing
-  }
-}
-
-fn count_any_verdict() {
-  if @phase != :judging { return }
-  @phase = :judged
-  @practice = @practice.after_try(@timeline.game.night)
-  if @practice.has_earned_stamp() { saved.add_stamp(@practice) }
 }
 
 action end_night() {
