@@ -1,18 +1,18 @@
 // Frames and inputs reach the game through here, so that it can wait for a stall.
 import browser
 import ./play
-import ./rules/stalls { Control, Gap, Input, Pictures, Wait }
-import ./rules/timeline { Micros, to_micros }
+import ./rules/stalls { Control, FrameLog, Input, Wait }
+import ./rules/timeline { Gap, Micros, to_micros }
 import ./sound
 
-var pictures = Pictures()
+var frames = FrameLog()
 
 // What to go back to if the gap that's being heard is a stall, and which game that's for.
 var wait: Wait? = none
 var waiting_game = 0
 
 pub fn hear_frame(frame: Micros) {
-  gap = @pictures.add(frame, now())
+  gap = @frames.add(frame, now())
   if gap.is_stall() {
     prepare_to_wait(gap)
     wait_through(gap)
@@ -45,7 +45,7 @@ fn now() -> Micros { to_micros(window.performance.now()) }
 
 // The wait hears each input that may be in a stall. Until that's certain, the game does too.
 fn hear(input: Input, time: Micros) {
-  gap = @pictures.gap_at(time, now())
+  gap = @frames.gap_at(time, now())
   if gap is some(open) { prepare_to_wait(open) } else { @wait = none }
   if edit @wait is some(wait) { wait.hear(input, time) }
   if @wait is not none and gap is some(stall) and stall.is_stall() {
@@ -65,7 +65,7 @@ fn prepare_to_wait(gap: Gap) {
 fn wait_through(stall: Gap) {
   events = if edit @wait is some(wait) { wait.take_events() } else { return }
   waited = copy @wait else return
-  if play.go_back_to(waited, events, stall.to) and stall.has_ended {
+  if play.go_back_to(waited, events, stall.to) and @frames.has_ended(stall) {
     for control in waited.put_off { play.act_on(:press(control), stall.to) }
   }
 }

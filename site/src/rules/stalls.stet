@@ -1,31 +1,35 @@
-// A stall is over 0.7 seconds with no new picture. The game waits for it, whatever is pressed.
+// A stall is a gap of over 0.7 seconds. The game waits for it, whatever is pressed.
+//
+// Two things look for one, to decide different questions:
+// - A Timeline decides which time is played. It skips any stall between the times that it's given,
+//   of frames and presses alike. That's why a release that comes too far into one counts none of
+//   it.
+// - A FrameLog decides which inputs came in a stall, by frames alone. A timeline can't tell, since
+//   tapping a frozen page would cut the stall into short gaps, and it would play those.
+//
+// A Wait then keeps those inputs from the timeline.
 import ./events { Event }
-import ./timeline { Micros, Timeline, longest_gap }
+import ./timeline { Gap, Micros, Timeline }
 
 // Keys and fingers all work the same button, which is down while any of them is.
 pub type Control = keyboard(Text) | pointer(Int)
 
 pub type Input = press(Control) | release(Control) | toggle_pause | leave
 
-// The time from one picture to the next. Until that comes, `to` is the present.
-pub data Gap { from: Micros, to: Micros, has_ended: Bool }
-
-pub fn Gap.is_stall(self) -> Bool { @to - @from > longest_gap }
-
 // Frames that come this often are drawn at about the times that they give.
 const steady_gap = 50_000
 
-// When the page has drawn.
-pub type Pictures { latest: Micros = 0, stalls: List<Gap> = [] }
-  claim every stall in @stalls { stall.to - stall.from > 700_000 and stall.has_ended }
+// When the page last drew a frame, and the stalls between its frames.
+pub type FrameLog { latest: Micros = 0, stalls: List<Gap> = [] }
+  claim every stall in @stalls { stall.to - stall.from > 700_000 and stall.to <= @latest }
 
-pub fn Pictures.new() -> Pictures { Pictures {} }
+pub fn FrameLog.new() -> FrameLog { FrameLog {} }
 
 // Takes in a frame that's being drawn now, and returns the gap that it ends.
-pub fn Pictures.add(edit self, frame: Micros, now: Micros) -> Gap {
-  claim result.from == old @latest and result.to == @latest and result.has_ended
+pub fn FrameLog.add(edit self, frame: Micros, now: Micros) -> Gap {
+  claim result.from == old @latest and result.to == @latest
 
-  // A stall is noted just when there was one, and it lasts until this picture is drawn.
+  // A stall is noted just when there was one, and it lasts until this frame is drawn.
   claim if max(frame, now) - old @latest > 700_000 {
     @stalls == old @stalls + [result] and result.to == max(frame, now)
   } else {
@@ -34,26 +38,29 @@ pub fn Pictures.add(edit self, frame: Micros, now: Micros) -> Gap {
 
   // After a hitch, the browser's first frame has the time at which it should have been drawn.
   time = if now - @latest > steady_gap { max(frame, now) } else { max(frame, @latest) }
-  gap = Gap { from: @latest, to: time, has_ended: true }
+  gap = Gap { from: @latest, to: time }
   if gap.is_stall() { @stalls.push(gap) }
   @latest = time
   gap
 }
 
-// The gap that this time is inside, if that was a stall, or may yet turn out to be one.
-pub fn Pictures.gap_at(self, time: Micros, now: Micros) -> Gap? {
+// The gap that this time is inside, if that was a stall, or may yet turn out to be one. Until
+// the frame that ends it has come, it lasts up to the present.
+pub fn FrameLog.gap_at(self, time: Micros, now: Micros) -> Gap? {
   claim (result is none)
     == (time <= @latest and every stall in @stalls { time <= stall.from or stall.to <= time })
-  claim if result is some(gap) { gap.from < time <= gap.to }
-
-  if time > @latest {
-    return Gap { from: @latest, to: max(time, now), has_ended: false }
+  claim if result is some(gap) {
+    gap.from < time <= gap.to and @has_ended(gap) == (time <= @latest)
   }
+
+  if time > @latest { return Gap { from: @latest, to: max(time, now) } }
 
   @stalls.last_where(stall => stall.from < time < stall.to)
 }
 
-// The game as it stands if the gap after a picture is a stall. Nobody can tell at first, so the
+pub fn FrameLog.has_ended(self, gap: Gap) -> Bool { gap.to <= @latest }
+
+// The game as it stands if the gap after a frame is a stall. Nobody can tell at first, so the
 // page plays on, and keeps this to go back to.
 pub type Wait {
   pub readonly since: Micros,

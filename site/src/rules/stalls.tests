@@ -2,18 +2,18 @@ import ./game { Game }
 
 test "a stall is over 0.7 seconds between pictures, whatever time a late frame gives" {
   length = each(700_000, 700_100)
-  var pictures = Pictures()
-  _ = pictures.add(16_000, 18_000)
-  gap = pictures.add(32_000, 16_000 + length)
-  expect gap == Gap { from: 16_000, to: 16_000 + length, has_ended: true }
-  expect (pictures.gap_at(400_000, 800_000) == gap) == (length > 700_000)
-  expect pictures.gap_at(16_000, 800_000) is none
+  var frames = FrameLog()
+  _ = frames.add(16_000, 18_000)
+  gap = frames.add(32_000, 16_000 + length)
+  expect gap == Gap { from: 16_000, to: 16_000 + length } and frames.has_ended(gap)
+  expect (frames.gap_at(400_000, 800_000) == gap) == (length > 700_000)
+  expect frames.gap_at(16_000, 800_000) is none
 }
 
 test "two hitches in a row aren't taken for a stall" {
-  var pictures = Pictures(), timeline = Timeline(Game {}, 0)
+  var frames = FrameLog(), timeline = Timeline(Game {}, 0)
   for (frame, now) in [(16_000, 400_000), (800_000, 802_000)] {
-    _ = timeline.advance_to(pictures.add(frame, now).to)
+    _ = timeline.advance_to(frames.add(frame, now).to)
   }
 
   expect timeline.game.night.now == 1 + 802 * 60 / 1000

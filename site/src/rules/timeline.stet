@@ -22,11 +22,12 @@ pub fn to_micros(milliseconds: F64) -> Micros {
 
 pub fn ticks_in(time: Micros) -> Int { time * ticks_per_second / micros_per_second }
 
-// If the page stalls for longer than this, the game waits for it.
+pub data Gap { from: Micros, to: Micros }
+
 pub const longest_gap = 700_000
 
-// A stall or a pause, which isn't played.
-data Skip { from: Micros, to: Micros }
+// The game waits for a stall. The top of stalls.stet says who looks for one, and why.
+pub fn Gap.is_stall(self) -> Bool { @to - @from > longest_gap }
 
 pub type Timeline {
   pub readonly game: Game,
@@ -34,7 +35,8 @@ pub type Timeline {
   game_at_change: Game,
   changed_at: Micros,
   ticks_since_change: Int = 0,
-  skips_since_change: List<Skip> = [],
+  // The stalls and pauses, which aren't played.
+  skips_since_change: List<Gap> = [],
   pub readonly latest_time: Micros,
 }
   // Wherever the frames fell, the night has had the button as it is, on every tick since it
@@ -50,7 +52,7 @@ pub fn Timeline.advance_to(edit self, time: Micros) -> List<Event> {
   claim @ticks_since_change == max(old @ticks_since_change, @ticks_owed(time))
 
   // Nothing but a stall is skipped.
-  spec stall = Skip { from: old @latest_time, to: time }
+  spec stall = Gap { from: old @latest_time, to: time }
   claim if time <= old @latest_time + longest_gap {
     @skips_since_change == old @skips_since_change
   } else {
@@ -84,7 +86,7 @@ pub fn Timeline.show_to(edit self, time: Micros) -> List<Event> {
 }
 
 fn Timeline.hear_of(edit self, time: Micros) {
-  if time - @latest_time > longest_gap { @skip_to(time) }
+  if Gap { from: @latest_time, to: time }.is_stall() { @skip_to(time) }
   @latest_time = max(@latest_time, time)
 }
 
@@ -130,7 +132,7 @@ pub fn Timeline.skip_to(edit self, time: Micros) {
   claim identical(@game, old @game) and @has_same_change_as(old self)
   claim @ticks_owed(time) == (old self).ticks_owed(old @latest_time)
 
-  @skips_since_change.push(Skip { from: @latest_time, to: time })
+  @skips_since_change.push(Gap { from: @latest_time, to: time })
   @latest_time = time
 }
 
