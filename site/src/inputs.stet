@@ -1,7 +1,8 @@
 // Frames and inputs reach the game through here, so that it can wait for a stall.
 import browser
 import ./play
-import ./rules/stalls { Control, FrameLog, Input, Wait }
+import ./rules/button { Control }
+import ./rules/stalls { FrameLog, Input, Wait }
 import ./rules/timeline { Gap, Micros, to_micros }
 import ./sound
 

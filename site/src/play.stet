@@ -1,11 +1,12 @@
 // The game that's being played, and what each frame and input does to it in each phase.
 import ./best_night
 import ./phase { Phase }
+import ./rules/button { Button, Control }
 import ./rules/demonstration { demonstrate, demonstration }
 import ./rules/events { Event }
 import ./rules/game { Game }
 import ./rules/practice { Lesson, Practice }
-import ./rules/stalls { Control, Input, Wait }
+import ./rules/stalls { Input, Wait }
 import ./rules/timeline { Micros, Timeline, ticks_in }
 import ./saved
 import ./sound
@@ -21,10 +22,10 @@ pub var games_begun = 0
 // The ticks since the page opened, by which the scenery moves.
 pub var clock = 0
 
-var held = Set<Control>()
+var button = Button()
 
 // The game has the button just while a control is down, and the page ends the night when it does.
-tested claim if @phase.follows_button() { @timeline.is_held == not @held.is_empty() }
+tested claim if @phase.follows_button() { @timeline.is_held == @button.is_down() }
 
 tested claim @phase.has_ended() == @timeline.game.night.is_over()
 
@@ -53,13 +54,13 @@ fn press(control: Control, time: Micros) {
   match @phase {
     :title | :over => begin_night(time)
     :playing => {
-      @held.add(control)
+      @button.press(control)
       follow(@timeline.set_button(true, time))
     }
     :ready | :judging | :judged => press_between_tries(control, time)
     :paused => {
       // If the pause broke off a press, this one carries it on.
-      if @timeline.is_held { @held.add(control) }
+      if @timeline.is_held { @button.press(control) }
       resume(time)
     }
     :show_paused => resume(time)
@@ -68,8 +69,9 @@ fn press(control: Control, time: Micros) {
 }
 
 fn release(control: Control, time: Micros) {
-  @held.swap_remove(control)
-  if @phase.follows_button() and @held.is_empty() { follow(@timeline.set_button(false, time)) }
+  if @button.release(control) and @phase.follows_button() {
+    follow(@timeline.set_button(false, time))
+  }
 }
 
 fn pause(time: Micros) {
@@ -80,7 +82,7 @@ fn pause(time: Micros) {
 fn resume(time: Micros) {
   @phase = @phase.on_resume()
   @timeline.skip_to(time)
-  if @phase.follows_button() and @held.is_empty() { follow(@timeline.set_button(false, time)) }
+  if @phase.follows_button() and not @button.is_down() { follow(@timeline.set_button(false, time)) }
 }
 
 // Brings the game to just this moment. No press from before it is still to be heard.
@@ -95,7 +97,7 @@ fn settle_at(time: Micros) {
 
 // The player has left the window, and won't be heard letting go of anything.
 pub fn leave_unattended() {
-  @held = Set()
+  @button = Button()
 
   // The page may never run again. Frames don't save, since a late press can undo what they earn.
   if @phase.is_paused() { best_night.save_so_far(@timeline.game) }
@@ -104,16 +106,16 @@ pub fn leave_unattended() {
 // The game as it stands, for a stall to go back to. Only one that's under way waits for stalls.
 pub fn wait_from(time: Micros) -> Wait? {
   if not @phase.is_under_way() { return none }
-  Wait(time, @timeline, @held, @phase.is_paused())
+  Wait(time, @timeline, @button, @phase.is_paused())
 }
 
 // Puts the game as the wait has it, and goes on from this time. Returns false if it's too late.
 pub fn go_back_to(wait: Wait, events: [Event], time: Micros) -> Bool {
-  @held = wait.held
+  @button = wait.button
   if not @phase.can_be_taken_back() { return false }
   @timeline = wait.timeline
   follow(events)
-  if wait.is_paused {
+  if wait.pause == :paused {
     count_any_verdict()
     @phase = @phase.on_pause()
   } else if @phase.is_under_way() {
@@ -135,7 +137,7 @@ fn begin_night(time: Micros) {
 
 fn begin(game: Game, phase: Phase, time: Micros) {
   @timeline = Timeline(game, time)
-  @held = Set()
+  @button = Button()
   @games_begun += 1
   @phase = phase
 }

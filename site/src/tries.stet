@@ -25,8 +25,8 @@ pub fn pick(lesson: Lesson, time: Micros) {
 }
 
 fn press_between_tries(control: Control, time: Micros) {
-  is_fresh = @held.is_empty()
-  @held.add(control)
+  is_fresh = not @button.is_down()
+  @button.press(control)
 
   // If this press came before the try's end, the try goes on.
   if @phase == :judging { follow(@timeline.set_button(true, time)) }

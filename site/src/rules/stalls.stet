@@ -8,11 +8,9 @@
 //   tapping a frozen page would cut the stall into short gaps, and it would play those.
 //
 // A Wait then keeps those inputs from the timeline.
+import ./button { Button, Control }
 import ./events { Event }
 import ./timeline { Gap, Micros, Timeline }
-
-// Keys and fingers all work the same button, which is down while any of them is.
-pub type Control = keyboard(Text) | pointer(Int)
 
 pub type Input = press(Control) | release(Control) | toggle_pause | leave
 
@@ -60,29 +58,33 @@ pub fn FrameLog.gap_at(self, time: Micros, now: Micros) -> Gap? {
 
 pub fn FrameLog.has_ended(self, gap: Gap) -> Bool { gap.to <= @latest }
 
+// A pause stops a wait's timeline for the rest of the stall, even if it's resumed there.
+pub type Pause = unpaused | paused | resumed
+
 // The game as it stands if the gap after a frame is a stall. Nobody can tell at first, so the
 // page plays on, and keeps this to go back to.
 pub type Wait {
   pub readonly since: Micros,
   pub readonly timeline: Timeline,
-  // These have been down since before the stall.
-  pub readonly held: Set<Control>,
+  // This has just the controls that have been down since before the stall.
+  pub readonly button: Button,
   // These went down inside it, and count from when the page moves again.
   pub readonly put_off: Set<Control>,
-  pub readonly is_paused: Bool,
-  has_paused: Bool,
+  pub readonly pause: Pause,
   events: List<Event>,
 }
 
-pub fn Wait.new(since: Micros, timeline: Timeline, held: Set<Control>, is_paused: Bool) -> Wait {
-  Wait { since, timeline, held, put_off: Set(), is_paused, has_paused: is_paused, events: [] }
+pub fn Wait.new(since: Micros, timeline: Timeline, button: Button, is_paused: Bool) -> Wait {
+  pause: Pause = if is_paused { :paused } else { :unpaused }
+  Wait { since, timeline, button, put_off: Set(), pause, events: [] }
 }
 
 pub fn Wait.hear(edit self, input: Input, time: Micros) {
   // Nothing moves the game but letting go of a press that began before the stall.
-  claim identical(@timeline, old @timeline) or (input is :release(it) and (old @held).has(it))
+  claim identical(@timeline, old @timeline)
+    or (input is :release(it) and (old @button.held).has(it))
   claim every control: Control {
-    @held.has(control) == ((old @held).has(control) and input != :release(control))
+    @button.held.has(control) == ((old @button.held).has(control) and input != :release(control))
   }
 
   // A press that also ends inside the stall is forgotten.
@@ -91,25 +93,23 @@ pub fn Wait.hear(edit self, input: Input, time: Micros) {
       == (input == :press(control) or ((old @put_off).has(control) and input != :release(control)))
   }
 
-  claim if input is :press(_) | :release(_) { @is_paused == old @is_paused }
+  claim if input is :press(_) | :release(_) { @pause == old @pause }
 
   match input {
     :press(control) => @put_off.add(control)
     :release(control) => @release(control, time)
-    :toggle_pause | :leave => {
-      @is_paused = input == :leave or not @is_paused
-      @has_paused = true
-    }
+    :toggle_pause if @pause == :paused => @pause = :resumed
+    :toggle_pause | :leave => @pause = :paused
   }
 }
 
 fn Wait.release(edit self, control: Control, time: Micros) {
   @put_off.swap_remove(control)
-  if not @held.has(control) { return }
-  @held.swap_remove(control)
 
   // After a pause, he only rises once the page moves.
-  if @held.is_empty() and not @has_paused { @events.append(@timeline.set_button(false, time)) }
+  if @button.release(control) and @pause == :unpaused {
+    @events.append(@timeline.set_button(false, time))
+  }
 }
 
 // What has happened since this was last asked.

@@ -28,7 +28,9 @@ test "letting go of an earlier press is just as it would be with nothing else pr
   var timeline = Timeline(Game {}, 0)
   _ = timeline.set_button(true, 0)
   _ = timeline.advance_to(200_000)
-  var wait = Wait(200_000, timeline, Set.of([Control.keyboard(" ")]), false)
+  var button = Button()
+  button.press(:keyboard(" "))
+  var wait = Wait(200_000, timeline, button, is_paused: false)
   for (is_down, id) in others {
     wait.hear(if is_down { :press(:pointer(id)) } else { :release(:pointer(id)) }, 200_001)
   }
