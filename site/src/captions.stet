@@ -16,10 +16,10 @@ pub fn caption_for(visit: Visit) -> Text {
   }
 
   match round {
-    0 => lesson_from(guest)
-    1 => "Here is {guest.title} again, with a little less patience."
-    2..=3 if guest == :child => "The child still needs only a nod, but she won't wait long."
-    2..=3 => "Bows get longer as the night goes on. Toss before {guest.title} bows."
+    1 => lesson_from(guest)
+    2 => "Here is {guest.title} again, with a little less patience."
+    3..=4 if guest == :child => "The child still needs only a nod, but she won't wait long."
+    3..=4 => "Bows get longer as the night goes on. Toss before {guest.title} bows."
     else => "It's late, and {guest.title} will hardly wait. Be down as the bow comes."
   }
 }

@@ -1,3 +1,4 @@
+import ../rules/guests { Round }
 import ../rules/playing { model_game, play, turn_of }
 import ./reading { Area, lamp_places, shows, spots }
 
@@ -13,7 +14,7 @@ fn lamps_of(game: Game) -> List<Color> { lamp_places.map(((x, y)) => cues_of(gam
 
 test "the monk asks for a deep bow, and lights a lamp every fifty ticks, or sooner from round 8" {
   (round, beat) = each((1, 50), (7, 50), (8, 48), (12, 40), (13, 40), (20, 40))
-  var game = model_game(turn_of(:monk, round - 1), :signaling)
+  var game = model_game(turn_of(:monk, round), :signaling)
   expect shows(cues_of(game), "DEEP BOW", :ink)
   expect lamps_of(game) == [:red, :cream, :cream]
   play(edit game, false, beat - 1)
@@ -49,7 +50,7 @@ test "the mayor's arrows turn green for a high toss, and red once the dish tips"
 }
 
 test "the cook's arrows ask for a longer dip as his bows get longer" {
-  (round, enough) = each((0, 8), (2, 10), (6, 14))
+  (round, enough) = each((1, 8), (3, 10), (7, 14))
   var game = model_game(turn_of(:cook, round), :signaling)
   play(edit game, true, enough - 1)
   expect not cues_of(game).pixels.has(:green)
@@ -57,15 +58,15 @@ test "the cook's arrows ask for a longer dip as his bows get longer" {
   expect cues_of(game).pixels.has(:green)
 }
 
-fn arrows_for(guest: Guest, round: Size) -> List<Color> {
+fn arrows_for(guest: Guest, round: Round) -> List<Color> {
   var picture = Picture(216)
   draw_aim(edit picture, model_game(turn_of(guest, round), :signaling).night)
   picture.pixels
 }
 
 test "in the late rounds, the mayor's arrows are where they were in round 7" {
-  expect arrows_for(:mayor, each(7, 11)) == arrows_for(:mayor, 6)
-  expect arrows_for(:mayor, 5) != arrows_for(:mayor, 6)
+  expect arrows_for(:mayor, each(8, 12)) == arrows_for(:mayor, 7)
+  expect arrows_for(:mayor, 6) != arrows_for(:mayor, 7)
 }
 
 test "he's told to rise as soon as the bow is done, and shown what it earned" {

@@ -16,7 +16,7 @@ pub fn draw_scoreboard(edit picture: Picture, game: Game) {
   is_roomy = edge >= 150
   draw_water_left(edit picture, game.night.water.kept(), -edge, is_roomy)
   round = round_of(game.night.only_visit else game.night.visit.number)
-  announce(edit picture, "ROUND {round + 1}", 0, top, :cream)
+  announce(edit picture, "ROUND {round}", 0, top, :cream)
   if game.night.is_try() {
     write(edit picture, "PRACTICE", edge - text_width("PRACTICE"), top, :green)
     return

@@ -1,5 +1,5 @@
 // The model answer to a bow, and the proof that every signal leaves time to give it.
-import ./guests { Bow, Guest, bow_of, time_to_notice, time_to_press_again }
+import ./guests { Bow, Guest, Round, bow_of, time_to_notice, time_to_press_again }
 import ./kappa { full_bend, spring_speed }
 import ./night { Night }
 import ./timeline { FrameTime, Timeline, keep_button }
@@ -39,7 +39,7 @@ pub fn shown_holds(visit: Visit) -> Bool {
 }
 
 // Nobody has to touch the button in the first half second of a signal.
-pub proof fn there_is_time_to_notice(guest: Guest, round: Size) {
+pub proof fn there_is_time_to_notice(guest: Guest, round: Round) {
   claim answer_to(bow_of(guest, round)).wait >= time_to_notice
 }
 

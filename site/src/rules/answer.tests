@@ -33,8 +33,8 @@ test "even in the hardest rounds, an answer can be a tenth of a second early or 
 // A beat that was one tick shorter would bring the bow three ticks sooner.
 test "a guest is only held back where a shorter beat would take away that tenth of a second" {
   number = each(56..96)
-  bow = Visit { number }.bow()
-  if bow.beat != guest_at(number).beat - 2 * (number / 8 - 6) {
+  (bow, round) = (Visit { number }.bow(), number / 8 + 1)
+  if bow.beat != guest_at(number).beat - 2 * (round - 7) {
     expect answer_to(bow).wait == 30 and not is_clean_if_late(number, 6 + 3)
   }
 }

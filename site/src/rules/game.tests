@@ -59,17 +59,17 @@ fn count_heard(number: Size) -> List<Int> {
 }
 
 test "the guests count faster from round 8 to round 12" {
-  expect count_heard(turn_of(:monk, 6)) == [0, 50, 100, 150]
-  expect count_heard(turn_of(:monk, 7)) == [0, 48, 96, 144]
+  expect count_heard(turn_of(:monk, 7)) == [0, 50, 100, 150]
+  expect count_heard(turn_of(:monk, 8)) == [0, 48, 96, 144]
   for round in [12, 13, 20] {
-    expect count_heard(turn_of(:monk, round - 1)) == [0, 40, 80, 120]
+    expect count_heard(turn_of(:monk, round)) == [0, 40, 80, 120]
   }
 
-  expect count_heard(turn_of(:cook, 8)) == [0, 28, 56, 84]
-  expect count_heard(turn_of(:child, 6)) == [0, 27, 54, 81]
-  expect count_heard(turn_of(:child, 11)) == [0, 17, 34, 51]
-  expect count_heard(turn_of(:grandmother, 8)) == [0, 30, 60, 90, 0, 30, 60, 90]
-  expect count_heard(turn_of(:mayor, 7)) == [0, 38, 76, 114]
+  expect count_heard(turn_of(:cook, 9)) == [0, 28, 56, 84]
+  expect count_heard(turn_of(:child, 7)) == [0, 27, 54, 81]
+  expect count_heard(turn_of(:child, 12)) == [0, 17, 34, 51]
+  expect count_heard(turn_of(:grandmother, 9)) == [0, 30, 60, 90, 0, 30, 60, 90]
+  expect count_heard(turn_of(:mayor, 8)) == [0, 38, 76, 114]
 }
 
 test "every signal in every round keeps the beat that's listed for it" {

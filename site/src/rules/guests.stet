@@ -30,7 +30,14 @@ const leeway = 6
 // A nod is a press of this many ticks.
 pub const nod_time = 3
 
-pub fn round_of(number: Size) -> Size { number / guests_per_round }
+// Rounds count from 1, as the player sees them.
+pub type Round = Int where it >= 1
+
+// Bows get harder up to the first of these rounds. After it the count quickens, up to the second.
+const last_steady_round = 7
+const fastest_round = 12
+
+pub fn round_of(number: Size) -> Round { number / guests_per_round + 1 }
 
 // The guest at this place in the line, counting from 0. Each round ends with the mayor, and strides
 // through the other seven by a different step. Seven is prime, so no stride misses anyone.
@@ -38,8 +45,9 @@ pub fn guest_at(number: Size) -> Guest {
   others = guests_per_round - 1
   place = number % guests_per_round
   if place == others { return :mayor }
-  stride = 1 + round_of(number) % (others - 1)
-  Guest.all[(round_of(number) + place * stride) % others]
+  earlier_rounds = round_of(number) - 1
+  stride = 1 + earlier_rounds % (others - 1)
+  Guest.all[(earlier_rounds + place * stride) % others]
 }
 
 // One bow that has to be answered. The guest lights a lamp every `beat` ticks, bows, and then waits
@@ -49,17 +57,19 @@ pub data Bow { depth: Bend, hold: Size, beat: Size, patience: Size }
 // The ticks from the first lamp to the bow.
 pub fn Bow.warning(self) -> Int { @beat * beats_per_signal }
 
-// How many times the count has quickened. It does in each round from the eighth to the twelfth.
-pub fn hurry_in(round: Size) -> Int { round.clamp(6, 11) - 6 }
+// How many times the count has quickened.
+pub fn hurry_in(round: Round) -> Int {
+  round.clamp(last_steady_round, fastest_round) - last_steady_round
+}
 
 // As the night goes on, the guests wait less, and the adults expect longer bows. After that they
 // count faster, though never too fast to be answered.
-pub fn bow_of(guest: Guest, round: Size) -> Bow {
+pub fn bow_of(guest: Guest, round: Round) -> Bow {
   // In every round, a child needs only a nod, and the mayor's bow outlasts any low toss.
   claim if guest == :child { result.depth <= nod_time and result.hold == 1 }
   claim if guest == :mayor { result.toss_needed().is_high() }
 
-  formality = if guest == :child { 0 } else { 4 * min(round, 6) }
+  formality = if guest == :child { 0 } else { 4 * (min(round, last_steady_round) - 1) }
   bow = Bow {
     depth: guest.depth,
     hold: guest.hold + formality,
@@ -78,7 +88,7 @@ fn Bow.shortest_beat(self) -> Int {
   (time_to_notice + leeway + time_to_get_down - @patience).ceil_div(beats_per_signal)
 }
 
-pub proof fn no_round_is_easier_than_the_last(guest: Guest, earlier: Size, later: Size) {
+pub proof fn no_round_is_easier_than_the_last(guest: Guest, earlier: Round, later: Round) {
   require earlier <= later
   claim bow_of(guest, later).depth == bow_of(guest, earlier).depth
   claim bow_of(guest, later).hold >= bow_of(guest, earlier).hold
@@ -86,22 +96,21 @@ pub proof fn no_round_is_easier_than_the_last(guest: Guest, earlier: Size, later
   claim bow_of(guest, later).beat <= bow_of(guest, earlier).beat
 
   // From the seventh on, only the count changes.
-  claim if earlier >= 6 {
+  claim if earlier >= 7 {
     Bow { ..bow_of(guest, later), beat: bow_of(guest, earlier).beat } == bow_of(guest, earlier)
   }
 
   // From the twelfth on they're all alike, so a test of that one covers the rest.
-  claim if earlier >= 11 { bow_of(guest, later) == bow_of(guest, earlier) }
+  claim if earlier >= 12 { bow_of(guest, later) == bow_of(guest, earlier) }
 }
 
-// Rounds count from 0 here, so the first seven end at 6.
-pub proof fn only_late_rounds_count_faster(guest: Guest, round: Size) {
+pub proof fn only_late_rounds_count_faster(guest: Guest, round: Round) {
   spec bow = bow_of(guest, round)
-  claim if round <= 6 { bow.beat == guest.beat }
+  claim if round <= 7 { bow.beat == guest.beat }
 
   // The beat is two ticks shorter than in the round before, unless one tick shorter than it is
   // would leave a person less than half a second and a tenth before they had to dip.
-  claim if 7 <= round <= 11 {
+  claim if 8 <= round <= 12 {
     wanted = bow_of(guest, round - 1).beat - 2
     bow.beat == wanted or (bow.beat > wanted and time_to_spare(bow, bow.beat - 1) < 30 + 6)
   }
@@ -115,12 +124,12 @@ spec fn time_to_spare(bow: Bow, beat: Int) -> Int {
   3 * beat + bow.patience - bow.depth - time_to_press_again - bow.toss_needed().power
 }
 
-table patience_in(round: Size) -> Int {
-  0    => 270
-  1    => 110
-  2    => 60
-  3    => 36
-  4    => 20
+table patience_in(round: Round) -> Int {
+  1    => 270
+  2    => 110
+  3    => 60
+  4    => 36
+  5    => 20
   else => 10
 }
 

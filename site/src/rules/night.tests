@@ -8,7 +8,7 @@ const monk = 5
 const mayor = 7
 
 test "a child needs only a nod, in every round" {
-  var night = bowed_to_by(turn_of(:child, each(0..13)))
+  var night = bowed_to_by(turn_of(:child, each(1..=13)))
   hold(edit night, 3)
   expect night.visit.stage == :pleased
   rest(edit night, 100)
@@ -42,7 +42,7 @@ test "the mayor needs a toss above the lanterns, however soon the bow follows it
 }
 
 test "in every round, a toss that leaves him just time to get down for the mayor has to be high" {
-  (round, dip) = (each(0..13), each(1..=24))
+  (round, dip) = (each(1..=13), each(1..=24))
   var night = Night(first_guest: turn_of(:mayor, round))
   rest_until(edit night, :signaling)
 

@@ -1,7 +1,7 @@
 // Ways for a test to play a night.
 import ./answer { model_holds }
 import ./game { Game }
-import ./guests { Guest, guest_at }
+import ./guests { Guest, Round, guest_at }
 import ./night { Night }
 import ./practice { Lesson }
 import ./spills { Reason }
@@ -25,8 +25,8 @@ pub fn rest_until(edit night: Night, stage: Stage) {
 }
 
 // The place in the line at which this guest comes in this round.
-pub fn turn_of(guest: Guest, round: Size) -> Size {
-  var number: Size = 8 * round
+pub fn turn_of(guest: Guest, round: Round) -> Size {
+  var number: Size = 8 * (round - 1)
   while guest_at(number) != guest { number += 1 }
   number
 }
@@ -108,10 +108,10 @@ pub fn played_try(lesson: Lesson, spans: [Int]) -> Game {
   game
 }
 
-// A guest, a round counting from 1, the spans to play from the first lamp, and what they lose.
-pub data Case { guest: Guest, round: Int, spans: List<Int>, lost: List<(Reason, Int)> }
+// A guest, a round, the spans to play from the first lamp, and what they lose.
+pub data Case { guest: Guest, round: Round, spans: List<Int>, lost: List<(Reason, Int)> }
 
-fn case(guest: Guest, round: Int, spans: [Int], lost: [(Reason, Int)]) -> Case {
+fn case(guest: Guest, round: Round, spans: [Int], lost: [(Reason, Int)]) -> Case {
   Case { guest, round, spans, lost }
 }
 

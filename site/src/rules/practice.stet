@@ -9,10 +9,9 @@ import ./water { all_drops }
 // Later rounds only count faster than this one.
 pub const last_round = 7
 
-// This counts from 1, as the player does.
-pub type Round = Int where 1 <= it <= last_round
+pub type PracticeRound = Int where 1 <= it <= last_round
 
-pub data Lesson { guest: Guest, round: Round }
+pub data Lesson { guest: Guest, round: PracticeRound }
 
 pub Lesson is Json
 

@@ -15,7 +15,7 @@ test "the worked cases lose what they should in a try" {
 test "a try has the guest and the round that were picked, a full dish and no gifts" {
   (guest, round) = (Guest.all[each(0..8)], each(1..=7))
   game = Lesson { guest, round }.new_try()
-  expect game.night.visit.number == turn_of(guest, round - 1) and game.gifts == Gifts {}
+  expect game.night.visit.number == turn_of(guest, round) and game.gifts == Gifts {}
   expect game.night.kappa.is_upright() and game.night.water.in_dish == 60
   expect not is_clean_try(game.night)
 }
@@ -63,7 +63,7 @@ test "tick for tick, a try goes as its visit does in a night" (
   set_time_limit(120s)
   spans = spans_of(answers)
   var tried = lesson.new_try()
-  var real = model_game(turn_of(lesson.guest, lesson.round - 1), :signaling)
+  var real = model_game(turn_of(lesson.guest, lesson.round), :signaling)
   play_from_lamp(edit tried, [])
   (tried_lamp, real_lamp) = (tried.night.now, real.night.now)
   for is_held in button_for(spans) + button_for([1500]) {

@@ -3,7 +3,7 @@ import ./playing { bowed_to_by, hold, rest_until, turn_of }
 import ./practice { Lesson }
 
 test "a dip after an apology is tossed like the night's first" {
-  var first = Night(), later = bowed_to_by(turn_of(:monk, 4))
+  var first = Night(), later = bowed_to_by(turn_of(:monk, 5))
   rest_until(edit later, :signaling)
   hold(edit first, 20)
   hold(edit later, 20)
@@ -21,20 +21,20 @@ test "left alone, a visit goes through each of its stages" {
 }
 
 test "a nod does for the child in the thousandth round" {
-  var night = bowed_to_by(turn_of(:child, 999))
+  var night = bowed_to_by(turn_of(:child, 1000))
   nod_to_child(edit night)
   expect night.visit.stage == :pleased and night.water.in_dish == 60
 }
 
 test "the strongest low toss doesn't do for the mayor" {
-  var night = Night(first_guest: turn_of(:mayor, 0))
+  var night = Night(first_guest: turn_of(:mayor, 1))
   rest_until(edit night, :signaling)
   button = List.filled_by(300, tick => 62 <= tick < 62 + 17 or tick >= 80)
   expect not pleases_mayor_with_low_tosses(night, button)
 }
 
 test "an apology costs twelve drops, whatever led up to it" (presses: List<(u8, u8)>) {
-  var night = bowed_to_by(turn_of(:cook, 0))
+  var night = bowed_to_by(turn_of(:cook, 1))
   rest_until(edit night, :slighted)
   for (up, down) in presses {
     for tick in 0..up % 50 + down % 25 {

@@ -16,13 +16,13 @@ fn spills_from(number: Size, spans: [Int]) -> Spills {
 
 test "the worked cases lose what they should in a night" {
   case = each(spill_cases())
-  expect spills_from(turn_of(case.guest, case.round - 1), case.spans).tally() == case.lost
+  expect spills_from(turn_of(case.guest, case.round), case.spans).tally() == case.lost
 }
 
 // A visit that loses nothing had no apology, so its bow was returned.
 test "the worked cases for the late rounds lose what they should" {
   case = each(late_spill_cases())
-  expect spills_from(turn_of(case.guest, case.round - 1), case.spans).tally() == case.lost
+  expect spills_from(turn_of(case.guest, case.round), case.spans).tally() == case.lost
 }
 
 test "two ignored guests and a long hold are Apology 24 and Held too long 36" {
@@ -56,9 +56,9 @@ test "a toss is early until its first drop would miss the soonest end of the bow
 test "in a late round, whether a toss is early goes by when the bow really comes" {
   // In round 12 the monk's bow is wanted for at least 120 + 60 + 18 ticks, which is 30 fewer than
   // in round 7. This toss's first drop lands 187 after the wait.
-  expect spills_from(turn_of(:monk, 11), [11, 18, 60, 130]).losses[0].reason == :tossed_early
-  expect spills_from(turn_of(:monk, 11), [12, 18, 59, 130]).losses[0].reason == :bowed_late
-  expect spills_from(turn_of(:monk, 6), [12, 18, 59, 130]).losses[0].reason == :tossed_early
+  expect spills_from(turn_of(:monk, 12), [11, 18, 60, 130]).losses[0].reason == :tossed_early
+  expect spills_from(turn_of(:monk, 12), [12, 18, 59, 130]).losses[0].reason == :bowed_late
+  expect spills_from(turn_of(:monk, 7), [12, 18, 59, 130]).losses[0].reason == :tossed_early
 }
 
 test "a dip with an empty dish isn't his latest toss" {
