@@ -3,7 +3,7 @@ import browser
 import icons { Icon }
 import widgets/shortcuts { Command }
 import ./best_night
-import ./captions { account_of, caption_for, caption_for_try }
+import ./captions { account_of, caption_for }
 import ./inputs
 import ./key_times { key_time, note_key_times }
 import ./leaving { BrowserWindowEvents, WindowEvents }
@@ -32,8 +32,8 @@ live caption = match play.phase {
   :title =>
     "Hold to bend, and let go to spring up. Toss the water, bow beneath it, and rise for the catch."
   :showing | :show_paused => "Practice: Watch when he holds the button, and when he lets go."
-  :playing | :paused if play.timeline.game.night.only_visit is some(number) =>
-    "Practice: {caption_for_try(number, play.timeline.game.night.visit)}"
+  :playing | :paused if play.is_practice =>
+    "Practice: {caption_for(play.timeline.game.night.visit, is_try: true)}"
   :playing | :paused => caption_for(play.timeline.game.night.visit)
   :ending | :over => summary()
   :picking => "Pick a guest and a round to practice. Three clean tries in a row earn a stamp. You have {saved.stamps.size} of 56."

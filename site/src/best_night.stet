@@ -16,7 +16,7 @@ pub fn save_at_end(game: Game) { @is_new_best = offer(game) }
 
 // Returns whether this night beats every other.
 fn offer(game: Game) -> Bool {
-  if game.night.is_try() { return false }
+  if game.night.is_try { return false }
   is_best = saved.record_applause(game, @offered)
   @offered = game.score.applause
   is_best

@@ -3,7 +3,7 @@ import ./rules/guests { Guest, hurry_in, round_of }
 import ./rules/spills { Spills }
 import ./rules/visit { Visit }
 
-pub fn caption_for(visit: Visit) -> Text {
+pub fn caption_for(visit: Visit, is_try: Bool = false) -> Text {
   guest = visit.guest()
   if visit.stage is :slighted | :apology {
     return "He has kept {guest.title} waiting, and can't help bowing in apology."
@@ -16,7 +16,7 @@ pub fn caption_for(visit: Visit) -> Text {
   }
 
   match round {
-    1 => lesson_from(guest)
+    1 => lesson_from(guest, is_try)
     2 => "Here is {guest.title} again, with a little less patience."
     3..=4 if guest == :child => "The child still needs only a nod, but she won't wait long."
     3..=4 => "Bows get longer as the night goes on. Toss before {guest.title} bows."
@@ -24,25 +24,17 @@ pub fn caption_for(visit: Visit) -> Text {
   }
 }
 
-// A try has its visit's captions to the end, but nothing is said of applause.
-pub fn caption_for_try(number: Size, visit: Visit) -> Text {
-  caption = caption_for(if visit.number == number { visit } else { Visit { number } })
-  if caption == lesson_from(:fox) {
-    "The fox counts quickly. Dip, let go, bow, catch."
-  } else {
-    caption
-  }
-}
-
-table lesson_from(guest: Guest) -> Str {
-  :child       => "A child needs only a nod. When she bows, press and let go."
-  :cook        => "On the third lamp, press briefly to toss. Then hold to bow, and let go to catch."
-  :dancer      => "A longer dip tosses higher. Reach the arrows, and bow until the bar is full."
-  :grandmother => "Grandmother has known him since he was an egg. Dip, let go, bow, catch."
-  :fox         => "The fox counts quickly. Every third bow without a spill raises the applause."
-  :monk        => "The monk takes his time. Don't toss too soon."
-  :wrestler    => "The wrestler wants a deep bow. Toss high, but don't dip so far that it pours."
-  :mayor       => "The mayor! Only a toss above the lanterns will last through this bow."
+// A try has no applause to speak of.
+table lesson_from(guest: Guest, is_try: Bool) -> Str {
+  :child       | _     => "A child needs only a nod. When she bows, press and let go."
+  :cook        | _     => "On the third lamp, press briefly to toss. Then hold to bow, and let go to catch."
+  :dancer      | _     => "A longer dip tosses higher. Reach the arrows, and bow until the bar is full."
+  :grandmother | _     => "Grandmother has known him since he was an egg. Dip, let go, bow, catch."
+  :fox         | true  => "The fox counts quickly. Dip, let go, bow, catch."
+  :fox         | false => "The fox counts quickly. Every third bow without a spill raises the applause."
+  :monk        | _     => "The monk takes his time. Don't toss too soon."
+  :wrestler    | _     => "The wrestler wants a deep bow. Toss high, but don't dip so far that it pours."
+  :mayor       | _     => "The mayor! Only a toss above the lanterns will last through this bow."
 }
 
 // A card's reasons and advice, for a screen reader.

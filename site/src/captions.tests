@@ -1,5 +1,6 @@
 import ./rules/kappa { brim }
-import ./rules/playing { model_game, play, turn_of }
+import ./rules/night { Night }
+import ./rules/playing { model_game, play, rest_until, turn_of }
 import ./rules/visit { Stage }
 
 fn caption_at(number: Int, stage: Stage) -> Text {
@@ -33,15 +34,17 @@ test "an apology and the grandmother's second bow come before the warning" {
 // By the seventh round, the third lamp is too late to toss for the cook.
 test "a try's caption suits its round, and says nothing of applause or of the next guest" {
   number = each(0..56)
-  caption = caption_for_try(number, Visit { number })
+  caption = caption_for(Visit { number }, is_try: true)
   expect not caption.contains("applause") and caption.contains("third lamp") == (number == 1)
-  expect caption != closing and caption_for_try(number, Visit { number: number + 1 }) == caption
+  var night = Night(first_guest: number, is_try: true)
+  rest_until(edit night, :done)
+  expect caption != closing and caption_for(night.visit, is_try: true) == caption
 }
 
 test "in rounds 3 and 4, the child still needs only a nod" {
   visit = model_game(turn_of(:child, each(3, 4)), :signaling).night.visit
   advice = "The child still needs only a nod, but she won't wait long."
-  expect caption_for(visit) == advice and caption_for_try(visit.number, visit) == advice
+  expect caption_for(visit) == advice and caption_for(visit, is_try: true) == advice
   expect caption_for(Visit { ..visit, stage: each(Stage.slighted, :apology) })
     == "He has kept the child waiting, and can't help bowing in apology."
 }

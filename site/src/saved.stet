@@ -29,7 +29,7 @@ task restore_record {
 // Returns whether this night beats every other. `earlier` is what it saved last.
 pub fn record_applause(game: Game, earlier: Int?) -> Bool {
   // Practice never changes the record.
-  proved require not game.night.is_try()
+  proved require not game.night.is_try
 
   applause = game.score.applause
 

@@ -3,7 +3,7 @@ part of play
 
 pub var practice = Practice(Lesson { guest: :child, round: 1 })
 pub live lesson = @practice.lesson
-pub live is_practice = @timeline.game.night.is_try()
+pub live is_practice = @timeline.game.night.is_try
 
 // The count goes with the verdict that's showing, and is taken back with it. A stamp can't be taken
 // back, so it waits until the try is judged.

@@ -1,5 +1,6 @@
 // The guests: the one who is greeting him, the line behind, and the one who is leaving.
 import ../rules/guests { Guest, guest_at }
+import ../rules/night { Night }
 import ../rules/visit { Visit, walk_time }
 import ./backdrop { ground }
 import ./costumes { costumes }
@@ -10,7 +11,7 @@ import ./shapes { Pose, Shape, block, draw }
 pub const guest_x = 60
 
 // This many fit in the widest picture.
-pub const guests_in_view = 7
+const guests_in_view = 7
 
 pub type Eyes = open | shut | smiling | startled
 
@@ -24,23 +25,28 @@ pub data Stance {
   eyes: Eyes = :open,
 }
 
-pub fn draw_crowd(edit picture: Picture, visit: Visit, now: Int) {
-  if visit.number > 0 {
+pub fn draw_crowd(edit picture: Picture, night: Night, now: Int) {
+  visit = night.visit
+  if visit.number > 0 and not night.is_try {
     draw_guest(edit picture, guest_at(visit.number - 1), leaving_stance(visit))
   }
 
-  for place in reverse 0..guests_in_view {
-    draw_guest(edit picture, guest_at(visit.number + place), stance_at(place, visit, now))
-  }
+  for (guest, stance) in reverse line_of(night, now) { draw_guest(edit picture, guest, stance) }
 }
 
-// A try's guest has no line to come from, and stays for the next try.
-pub fn draw_only_guest(edit picture: Picture, guest: Guest, visit: Visit) {
-  draw_guest(edit picture, guest, greeting_stance(visit))
+// The guest who is greeting him, and then those who are waiting. A try's guest is alone, and is
+// there from the start.
+pub fn line_of(night: Night, now: Int) -> List<(Guest, Stance)> {
+  visit = night.visit
+  if night.is_try { return [(visit.guest(), greeting_stance(visit))] }
+  List.filled_by(
+    guests_in_view,
+    place => (guest_at(visit.number + place), stance_at(place, visit, now)),
+  )
 }
 
 // Place 0 is in front of the kappa. Everyone steps up a place when a visit begins.
-pub fn stance_at(place: Int, visit: Visit, now: Int) -> Stance {
+fn stance_at(place: Int, visit: Visit, now: Int) -> Stance {
   x = mix(line_x(place + 1), line_x(place), progress(visit.age, walk_time))
   if visit.age < walk_time { return Stance { x, stride: wave(now + 7 * place, 26) } }
   if place > 0 {
@@ -69,7 +75,7 @@ fn greeting_stance(visit: Visit) -> Stance {
   rising = lowest * (1.0 - ease_out(progress(age, 14)))
   hop = F64(ground) - 5.0 * max(wave(min(age, 40), 20), 0.0)
   match visit.stage {
-    :arriving | :apology => Stance { x }
+    :arriving | :apology | :done => Stance { x }
     :signaling => Stance { x, lean: -0.2 * progress(age, visit.bow().warning()) }
     :bowing => Stance { x, lean: mix(-0.2, lowest, ease_out(progress(age, 8))), eyes: :shut }
     :pleased => Stance { x, y: hop, lean: rising, eyes: :smiling }

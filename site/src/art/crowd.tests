@@ -1,9 +1,9 @@
 import ../rules/playing { model_game }
 import ./reading { Area, sketch }
 
-fn crowd_in(visit: Visit, area: Area) -> List<Text> {
+fn crowd_in(night: Night, area: Area) -> List<Text> {
   var picture = Picture(480)
-  draw_crowd(edit picture, visit, 0)
+  draw_crowd(edit picture, night, 0)
   sketch(picture, area)
 }
 
@@ -12,8 +12,7 @@ test "the guest in front of him is the one whose turn it is" {
   in_front = Area { x: 20, y: 140, across: 80, down: 105 }
   var portrait = Picture(480)
   draw_guest(edit portrait, guest, Stance { x: 60.0 })
-  expect crowd_in(model_game(number, :signaling).night.visit, in_front)
-    == sketch(portrait, in_front)
+  expect crowd_in(model_game(number, :signaling).night, in_front) == sketch(portrait, in_front)
 }
 
 test "a guest who is owed a deeper bow makes one" {

@@ -43,14 +43,14 @@ pub fn draw_cues(edit picture: Picture, game: Game) {
     :bowing => draw_wait(edit picture, visit)
     :pleased => {
       draw_bubble(edit picture, praise_from(visit.guest()), :gold)
-      reward = if game.night.is_try() { "THANKS!" } else { "+{game.score.latest_award}" }
+      reward = if game.night.is_try { "THANKS!" } else { "+{game.score.latest_award}" }
       write_in_bubble(edit picture, reward, 16)
     }
     :slighted => {
       draw_bubble(edit picture, "OH DEAR!", :pink)
       write_in_bubble(edit picture, "TOO LATE", 16)
     }
-    :arriving | :turning_back | :apology => {}
+    :arriving | :turning_back | :apology | :done => {}
   }
 
   draw_aim(edit picture, game.night)

@@ -2,10 +2,9 @@
 import math { tau }
 import ../rules/game { Game }
 import ../rules/gifts { Balloon, Ride, petals_per_toss }
-import ../rules/guests { guest_at }
 import ../rules/night { Night }
 import ./backdrop { ground }
-import ./crowd { guest_x, guests_in_view, stance_at }
+import ./crowd { guest_x, line_of }
 import ./drops { flight_position }
 import ./kappa_figure { kappa_x, posture_of }
 import ./motion { ease_out, mix, progress, scatter, wave }
@@ -42,13 +41,10 @@ const bowl: List<Shape> = [dome(0, -7, 19, -17, :cream).inked(), dome(0, -5, 17,
 
 // The balloons that children are holding, and those that have got away.
 pub fn draw_balloons(edit picture: Picture, game: Game, clock: Int) {
-  visit = game.night.visit
-  for place in 0..guests_in_view {
-    if guest_at(visit.number + place) != :child or (place == 0 and visit.bows_made > 0) { continue }
-    if not game.night.is_try() {
-      draw_balloon(edit picture, hand_of_child_at(stance_at(place, visit, clock).x), clock)
-    } else if game.night.only_visit == visit.number + place {
-      draw_balloon(edit picture, hand_of_child_at(F64(guest_x)), clock)
+  for place, (guest, stance) in line_of(game.night, clock) {
+    has_let_go = place == 0 and game.night.visit.bows_made > 0
+    if guest == :child and not has_let_go {
+      draw_balloon(edit picture, hand_of_child_at(stance.x), clock)
     }
   }
 

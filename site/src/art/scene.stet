@@ -1,7 +1,6 @@
 // Puts the whole picture together, from back to front.
 import ../rules/game { Game }
-import ../rules/guests { guest_at }
-import ./crowd { draw_crowd, draw_only_guest }
+import ./crowd { draw_crowd }
 import ./cues { draw_cues }
 import ./drops { draw_airborne_water, draw_pool, draw_puddle }
 import ./fireworks { draw_fireworks, glint_at }
@@ -25,11 +24,7 @@ pub fn draw_scene(edit picture: Picture, game: Game, clock: Int) {
   draw_river(edit picture, clock)
   draw_onlookers(edit picture, game.night.visit, clock)
   draw_puddle(edit picture, game.night.water.on_ground)
-  match game.night.only_visit {
-    some(number) => draw_only_guest(edit picture, guest_at(number), game.night.visit)
-    none => draw_crowd(edit picture, game.night.visit, clock)
-  }
-
+  draw_crowd(edit picture, game.night, clock)
   draw_balloons(edit picture, game, clock)
   draw_kappa(edit picture, game.night)
   draw_pool(edit picture, game.night)

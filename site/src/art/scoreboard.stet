@@ -15,9 +15,8 @@ pub fn draw_scoreboard(edit picture: Picture, game: Game) {
   edge = min(picture.right() - 6, 200)
   is_roomy = edge >= 150
   draw_water_left(edit picture, game.night.water.kept(), -edge, is_roomy)
-  round = round_of(game.night.only_visit else game.night.visit.number)
-  announce(edit picture, "ROUND {round}", 0, top, :cream)
-  if game.night.is_try() {
+  announce(edit picture, "ROUND {round_of(game.night.visit.number)}", 0, top, :cream)
+  if game.night.is_try {
     write(edit picture, "PRACTICE", edge - text_width("PRACTICE"), top, :green)
     return
   }

@@ -230,7 +230,7 @@ fn rise_and_catch(edit night: Night) {
     invariant night.water.kept() == old night.water.kept()
     invariant night.bows_returned == old night.bows_returned
     invariant night.water.tossed.is_empty()
-      or night.visit.stage is :pleased | :arriving | :turning_back
+      or night.visit.stage is :pleased | :arriving | :turning_back | :done
     invariant night.kappa.bend <= max(full_bend - spring_speed * done, 0)
     invariant done >= time_to_level or is_aloft_for(night, time_to_level - done)
 

@@ -6,13 +6,13 @@ part of spills
 // tick, until one of them ends or the night's next guest lights a lamp.
 pub fn play_side_by_side(edit tried: Game, edit real: Game, button: [Bool]) {
   require is_at_first_lamp(tried) and is_at_first_lamp(real)
-  require tried.night.is_try() and not real.night.is_try()
+  require tried.night.is_try and not real.night.is_try
   require are_visits_alike(tried.night.visit, real.night.visit)
   spec delay = old real.night.now - old tried.night.now
   claim look_alike(tried, real, delay)
 
   for is_held in button {
-    invariant look_alike(tried, real, delay) and not real.night.is_try()
+    invariant look_alike(tried, real, delay) and not real.night.is_try
     invariant has_moved_on(tried.night, real.night) or will_go_alike(tried, real, delay)
 
     if tried.night.is_over() or real.night.is_over() or has_moved_on(tried.night, real.night) {
@@ -31,7 +31,7 @@ fn is_at_first_lamp(game: Game) -> Bool {
 }
 
 fn has_moved_on(tried: Night, real: Night) -> Bool {
-  tried.has_nobody_left() and real.visit.has_just_entered(:signaling)
+  tried.is_guest_done() and real.visit.has_just_entered(:signaling)
 }
 
 // The second game is `delay` ticks older, and that's all that differs in him and the water.
@@ -68,8 +68,11 @@ spec fn are_lost_alike(one: Spills, other: Spills, delay: Int) -> Bool {
   }
 }
 
-// A guest's age only says where they've walked to.
-fn are_visits_alike(one: Visit, other: Visit) -> Bool { Visit { ..one, age: other.age } == other }
+// A guest's age only says where they've walked to. Where a try's guest is done, a night's next
+// guest is walking up, and neither wants anything of him.
+fn are_visits_alike(tried: Visit, real: Visit) -> Bool {
+  Visit { ..tried, age: real.age } == real or (tried.stage == :done and real.stage == :arriving)
+}
 
 // What's remembered of an earlier visit may differ, since it no longer bears on any drop.
 spec fn remember_alike(one: Spills, other: Spills, night: Night, delay: Int) -> Bool {
@@ -84,8 +87,8 @@ spec fn remember_alike(one: Spills, other: Spills, night: Night, delay: Int) -> 
 fn step_both(edit tried: Game, edit real: Game, is_held: Bool) {
   spec delay = old real.night.now - old tried.night.now
   proved require look_alike(tried, real, delay) and will_go_alike(tried, real, delay)
-  proved require not (tried.night.is_over() or real.night.is_over() or real.night.is_try())
-  claim look_alike(tried, real, delay) and not real.night.is_try()
+  proved require not (tried.night.is_over() or real.night.is_over() or real.night.is_try)
+  claim look_alike(tried, real, delay) and not real.night.is_try
   claim has_moved_on(tried.night, real.night) or will_go_alike(tried, real, delay)
 
   var one = copy tried, other = copy real
@@ -98,7 +101,7 @@ fn step_both(edit tried: Game, edit real: Game, is_held: Bool) {
 fn step_nights(edit tried: Night, edit real: Night, is_held: Bool) {
   spec delay = old real.now - old tried.now
   proved require move_alike(tried, real, delay) and are_visits_alike(tried.visit, real.visit)
-  proved require not (tried.is_over() or real.is_over() or real.is_try())
+  proved require not (tried.is_over() or real.is_over() or real.is_try)
   claim move_alike(tried, real, delay)
   claim has_moved_on(tried, real) or are_visits_alike(tried.visit, real.visit)
   claim (old tried).after_tick(is_held) == tried and (old real).after_tick(is_held) == real

@@ -11,8 +11,7 @@ pub type Night {
   pub readonly water: Water,
   pub readonly visit: Visit,
   pub readonly bows_returned: Size,
-  // The number of a try's visit.
-  pub readonly only_visit: Size?,
+  pub readonly is_try: Bool,
 }
   claim every drop in @water.tossed {
     drop.left_at <= @now < drop.lands_at and 0 <= drop.rank < all_drops
@@ -22,9 +21,9 @@ pub type Night {
   claim if @visit.has_just_entered(:signaling) { @kappa.is_upright() and @water.tossed.is_empty() }
   // A signal lasts for just three of its beats.
   claim if @visit.stage == :signaling { @visit.stage_age < 3 * @visit.bow().beat }
-  // In a try, nobody else steps up.
-  claim if @only_visit is some(number) and @visit.number != number {
-    @visit.number == number + 1 and @visit.stage == :arriving
+  // Only a try's guest stays when done, which is after two bows for the grandmother, or else one.
+  claim if @visit.stage == :done {
+    @is_try and @visit.bows_made == (if @visit.guest() == :grandmother { 2 } else { 1 })
   }
   // Nobody makes a bow too many.
   claim @visit.bows_made <= @visit.guest().bows
@@ -50,17 +49,14 @@ pub fn Night.new(first_guest: Size = 0, is_try: Bool = false) -> Night {
     water: Water(),
     visit: Visit { number: first_guest },
     bows_returned: 0,
-    only_visit: if is_try { first_guest } else { none },
+    is_try,
   }
 }
 
-pub fn Night.is_try(self) -> Bool { @only_visit is not none }
-
-// A try's guest is done. The next in line stays `arriving`, and is never seen.
-pub fn Night.has_nobody_left(self) -> Bool { @is_try() and @only_visit != @visit.number }
+pub fn Night.is_guest_done(self) -> Bool { @visit.stage == :done }
 
 pub fn Night.is_over(self) -> Bool {
-  @water.is_dry() or (@has_nobody_left() and @kappa.is_upright() and @water.in_air() == 0)
+  @water.is_dry() or (@is_guest_done() and @kappa.is_upright() and @water.in_air() == 0)
 }
 
 pub fn Night.step(edit self, is_held: Bool) {
@@ -68,14 +64,18 @@ pub fn Night.step(edit self, is_held: Bool) {
   // also ends once its guest is done, and he's upright with no water in the air.
   spec is_at_rest =
     old @kappa == Kappa {} and old @water.in_dish + old @water.on_ground == all_drops
-  claim if old @water.on_ground == all_drops or ((old self).has_nobody_left() and is_at_rest) {
+  claim if old @water.on_ground == all_drops or ((old self).is_guest_done() and is_at_rest) {
     identical(self, old self)
   } else {
     @now == old @now + 1
   }
 
   // A night never turns into a try, nor a try into a night.
-  claim @only_visit == old @only_visit
+  claim @is_try == old @is_try
+
+  // In a try, nobody else steps up, and a guest who's done never signals again.
+  claim if @is_try { @visit.number == old @visit.number }
+  claim if (old self).is_guest_done() { @is_guest_done() }
 
   // Outside an apology, a press lasts for just the ticks that the button is down.
   claim if @now > old @now and @visit.stage != :apology {
@@ -148,11 +148,8 @@ pub fn Night.step(edit self, is_held: Bool) {
   if @kappa.step(is_held or is_apologizing) is some(toss) { @water.throw(toss, @kappa.bend, @now) }
 
   @water.step(@kappa, @now)
-  @visit.step(Glance {
-    bend: @kappa.bend,
-    is_ready: @kappa.is_upright() and @water.tossed.is_empty() and not @has_nobody_left(),
-  })
-
+  is_ready = @kappa.is_upright() and @water.tossed.is_empty()
+  @visit.step(Glance { bend: @kappa.bend, is_ready }, @is_try)
   if @visit.has_just_entered(:pleased) { @bows_returned += 1 }
 
   // A dip that comes straight after an apology mustn't be counted as part of it.

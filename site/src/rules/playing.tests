@@ -16,7 +16,7 @@ pub fn rest(edit night: Night, ticks: Int) {
 }
 
 pub fn rest_until(edit night: Night, stage: Stage) {
-  for _ in 0..1000 {
+  for _ in 0..2000 {
     if night.visit.stage == stage { return }
     night.step(false)
   }

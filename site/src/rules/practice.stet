@@ -17,7 +17,7 @@ pub Lesson is Json
 
 pub fn Lesson.new_try(self) -> Game {
   claim result.night.visit.guest() == @guest and result.night.visit.number / 8 + 1 == @round
-  claim result.night.only_visit == result.night.visit.number and result.night.visit.bows_made == 0
+  claim result.night.is_try and result.night.visit.bows_made == 0
   claim result.night.kappa.is_upright() and result.night.water.in_dish == 60
   claim result.gifts == Gifts {}
 
@@ -34,12 +34,12 @@ pub fn Lesson.new_try(self) -> Game {
 pub fn is_clean_try(night: Night) -> Bool {
   // Neither a night nor a try that's unfinished or has lost a drop is ever clean.
   claim if result {
-    night.has_nobody_left() and night.water.on_ground + night.water.in_air() == 0
+    night.is_guest_done() and night.water.on_ground + night.water.in_air() == 0
   }
 
-  number = night.only_visit else return false
-  night.is_over()
-    and night.bows_returned == guest_at(number).bows
+  night.is_try
+    and night.is_over()
+    and night.bows_returned == night.visit.guest().bows
     and night.water.in_dish == all_drops
 }
 

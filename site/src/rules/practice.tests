@@ -29,7 +29,7 @@ test "a try that isn't dry doesn't sound as if it were" {
 test "juggling keeps a try going after its guest is done, and can still spoil it" {
   var game = cook.new_try()
   play_from_lamp(edit game, [60, 12, 12, 42, 60, 20, 100])
-  expect game.night.has_nobody_left() and not game.night.is_over()
+  expect game.night.is_guest_done() and not game.night.is_over()
   play(edit game, true, 80)
   play(edit game, false, 100)
   expect game.night.is_over() and game.spills.costliest() == :rose_late
@@ -67,7 +67,7 @@ test "tick for tick, a try goes as its visit does in a night" (
   play_from_lamp(edit tried, [])
   (tried_lamp, real_lamp) = (tried.night.now, real.night.now)
   for is_held in button_for(spans) + button_for([1500]) {
-    is_next_guests_turn = tried.night.has_nobody_left() and real.night.visit.stage != :arriving
+    is_next_guests_turn = tried.night.is_guest_done() and real.night.visit.stage != :arriving
     if tried.night.is_over() or is_next_guests_turn { break }
     play(edit tried, is_held, 1)
     play(edit real, is_held, 1)

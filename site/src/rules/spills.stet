@@ -127,6 +127,6 @@ fn is_bow_wanted(visit: Visit) -> Bool {
   match visit.stage {
     :signaling | :bowing => true
     :pleased | :slighted => visit.stage_age <= time_to_rise
-    :arriving | :apology | :turning_back => false
+    :arriving | :apology | :turning_back | :done => false
   }
 }

@@ -17,6 +17,8 @@ pub type Stage =
   | apology
   // The guest makes as if to leave, but has another bow to come.
   | turning_back
+  // A try's guest has made every bow, and stays where a night's would walk off.
+  | done
 
 pub data Visit {
   number: Size,
@@ -35,7 +37,11 @@ pub fn Visit.bow(self) -> Bow { bow_of(@guest(), round_of(@number)) }
 pub fn Visit.has_just_entered(self, stage: Stage) -> Bool { @stage == stage and @stage_age == 0 }
 
 pub fn Visit.is_second_bow(self) -> Bool {
-  @bows_made > (if @stage is :turning_back | :signaling { 0 } else { 1 })
+  match @stage {
+    :arriving | :done => false
+    :turning_back | :signaling => @bows_made > 0
+    :bowing | :pleased | :slighted | :apology => @bows_made > 1
+  }
 }
 
 pub spec fn Visit.is_about_to_bow(self) -> Bool {
@@ -49,7 +55,7 @@ pub spec fn Visit.is_owed_a_bow(self) -> Bool { @stage is :bowing | :slighted | 
 // what makes every signal early enough, whatever he was doing before.
 pub data Glance { bend: Int, is_ready: Bool }
 
-pub fn Visit.step(edit self, kappa: Glance) {
+pub fn Visit.step(edit self, kappa: Glance, is_try: Bool) {
   // A guest doesn't leave before making all their bows, so the grandmother bows twice.
   claim @number == old @number or old @bows_made >= (old self).guest().bows
 
@@ -61,9 +67,10 @@ pub fn Visit.step(edit self, kappa: Glance) {
     }
     :signaling => if @stage_age >= @bow().warning() { @begin_bow() }
     :bowing => @watch_answer(kappa.bend)
-    :pleased => if @stage_age >= pause_time { @move_on() }
+    :pleased => if @stage_age >= pause_time { @move_on(is_try) }
     :slighted => if @stage_age >= pause_time and kappa.is_ready { @enter(:apology) }
-    :apology => if @stage_age >= apology_time { @move_on() }
+    :apology => if @stage_age >= apology_time { @move_on(is_try) }
+    :done => {}
   }
 }
 
@@ -90,9 +97,11 @@ fn Visit.watch_answer(edit self, bend: Int) {
   }
 }
 
-fn Visit.move_on(edit self) {
+fn Visit.move_on(edit self, is_try: Bool) {
   if @bows_made < @guest().bows {
     @enter(:turning_back)
+  } else if is_try {
+    @enter(:done)
   } else {
     self = Visit { number: @number + 1 }
   }
