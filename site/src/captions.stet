@@ -1,9 +1,29 @@
-// The line under the picture. In the first round it teaches the game, a guest at a time.
+// The line under the picture, and what a screen reader is told besides.
+import ./best_night
+import ./play
 import ./rules/guests { Guest, hurry_in, round_of }
+import ./rules/practice { is_clean_try, lesson_count }
 import ./rules/spills { Spills }
 import ./rules/visit { Visit }
+import ./saved
 
-pub fn caption_for(visit: Visit, is_try: Bool = false) -> Text {
+pub live line = match play.phase {
+  :title =>
+    "Hold to bend, and let go to spring up. Toss the water, bow beneath it, and rise for the catch."
+  :showing | :show_paused => "Practice: Watch when he holds the button, and when he lets go."
+  :playing | :paused if play.is_practice =>
+    "Practice: {caption_for(play.timeline.game.night.visit, is_try: true)}"
+  :playing | :paused => caption_for(play.timeline.game.night.visit)
+  :ending | :over => summary()
+  :picking => "Pick a guest and a round to practice. Three clean tries in a row earn a stamp. You have {saved.stamps.size} of {lesson_count}."
+  :ready => "Practice: Press to try {play.lesson.guest.title} in round {play.lesson.round}."
+  :judging | :judged => "Practice: {verdict_on_try()}"
+}
+
+pub live account = if play.phase.has_ended() { account_of(play.timeline.game.spills) } else { "" }
+
+// In the first round this teaches the game, a guest at a time.
+fn caption_for(visit: Visit, is_try: Bool = false) -> Text {
   guest = visit.guest()
   if visit.stage is :slighted | :apology {
     return "He has kept {guest.title} waiting, and can't help bowing in apology."
@@ -37,8 +57,30 @@ table lesson_from(guest: Guest, is_try: Bool) -> Str {
   :mayor       | _     => "The mayor! Only a toss above the lanterns will last through this bow."
 }
 
+fn summary() -> Text {
+  game = play.timeline.game
+  bows = game.night.bows_returned.with_noun("bow", "bows")
+  verdict = if best_night.is_new_best {
+    "That's your best night yet!"
+  } else {
+    "Your best is {saved.best_applause}."
+  }
+
+  "He returned {bows}, for {game.score.applause} applause. {verdict}"
+}
+
+fn verdict_on_try() -> Text {
+  night = play.timeline.game.night
+  if not is_clean_try(night) {
+    return "He lost {night.water.on_ground.with_noun("drop", "drops")}, so he has none in a row."
+  }
+
+  stamp = if play.practice.has_earned_stamp() { " The stamp is yours!" } else { "" }
+  "A clean try! That's {play.in_a_row} in a row.{stamp}"
+}
+
 // A card's reasons and advice, for a screen reader.
-pub fn account_of(spills: Spills) -> Text {
+fn account_of(spills: Spills) -> Text {
   costliest = spills.costliest() else return ""
   reasons = spills.tally().map(((reason, drops)) => "{reason.label} {drops}").join(", ")
   "Drops lost: {reasons}. {costliest.advice}"

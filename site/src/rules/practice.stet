@@ -15,6 +15,8 @@ pub data Lesson { guest: Guest, round: PracticeRound }
 
 pub Lesson is Json
 
+pub const lesson_count = Guest.all.size * last_round
+
 pub fn Lesson.new_try(self) -> Game {
   claim result.night.visit.guest() == @guest and result.night.visit.number / 8 + 1 == @round
   claim result.night.is_try and result.night.visit.bows_made == 0
