@@ -3,7 +3,7 @@
 import ./events { Event, events_between, is_high_toss }
 import ./gifts { Gifts }
 import ./night { Night }
-import ./score { Score }
+import ./score { Score, fit_in_one_tick }
 import ./spills { Spills }
 import ./toss { high_power, longest_dip }
 
@@ -78,6 +78,7 @@ fn Game.note(edit self, events: [Event]) {
   }
 
   proved require every ride in @gifts.rides { ride.drop.lands_at > @night.now }
+  proved require fit_in_one_tick(events)
   claim identical(@night, old @night) and @gifts.goldfish == old @gifts.goldfish
   claim identical(@spills, old @spills)
   claim @gifts.fetched() == old @gifts.fetched() + events.count(is_high_toss)

@@ -36,18 +36,17 @@ pub fn Score.note(edit self, event: Event) {
   }
 }
 
-// What one tick's events do to the streak. On a first lamp's tick, nothing else bears on it.
+// What one tick's events do to the streak.
 pub spec fn Score.follows(self, before: Score, events: [Event]) -> Bool {
+  is_clean = (before.is_bow_clean or events.has(:beat(0))) and not events.has(:spilled)
   is_reset = events.has(:spilled) or events.has(:slighted)
-  bows = events.count(is_pleased)
-  if events.has(:beat(0)) {
-    is_reset or bows > 0 or (@is_bow_clean and @streak == before.streak)
-  } else {
-    @is_bow_clean == (before.is_bow_clean and not events.has(:spilled))
-      and if not is_reset {
-        @streak == before.streak + (if @is_bow_clean { bows } else { 0 })
-      } else {
-        @streak <= (if @is_bow_clean { bows } else { 0 })
-      }
-  }
+  clean_bows = if is_clean { events.count(is_pleased) } else { 0 }
+  @is_bow_clean == is_clean and @streak == (if is_reset { 0 } else { before.streak + clean_bows })
+}
+
+// No tick has two events whose order would matter to the streak. A guest who's pleased is neither
+// giving up nor lighting a first lamp, and nothing is spilled on a first lamp's tick.
+pub spec fn fit_in_one_tick(events: [Event]) -> Bool {
+  (events.count(is_pleased) == 0 or not (events.has(:slighted) or events.has(:beat(0))))
+    and not (events.has(:beat(0)) and events.has(:spilled))
 }

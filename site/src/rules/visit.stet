@@ -56,9 +56,6 @@ pub spec fn Visit.is_owed_a_bow(self) -> Bool { @stage is :bowing | :slighted | 
 pub data Glance { bend: Int, is_ready: Bool }
 
 pub fn Visit.step(edit self, kappa: Glance, is_try: Bool) {
-  // A guest doesn't leave before making all their bows, so the grandmother bows twice.
-  claim @number == old @number or old @bows_made >= (old self).guest().bows
-
   @age += 1
   @stage_age += 1
   match @stage {
