@@ -61,7 +61,7 @@ fn animate(canvas: HTMLCanvasElement) {
     while fitting_width(canvas) == width {
       var frame = copy scenery
       draw_scene(edit frame, play.timeline.game, play.clock)
-      draw_card(edit frame)
+      draw_overlay(edit frame)
       image.data.update((edit bytes) => frame.write_rgba(edit bytes))
       pen.put_image_data(image, 0, 0)
       match await Frames.next() {
@@ -73,7 +73,8 @@ fn animate(canvas: HTMLCanvasElement) {
   }
 }
 
-fn draw_card(edit frame: Picture) {
+// The signs, the card and the prompt that this phase has over the scene.
+fn draw_overlay(edit frame: Picture) {
   if play.is_practice and play.phase != :picking {
     draw_practice_sign(edit frame, play.in_a_row, saved.stamps.has(play.lesson))
   }

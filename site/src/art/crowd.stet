@@ -25,32 +25,32 @@ pub data Stance {
   eyes: Eyes = :open,
 }
 
-pub fn draw_crowd(edit picture: Picture, night: Night, now: Int) {
+pub fn draw_crowd(edit picture: Picture, night: Night, clock: Int) {
   visit = night.visit
   if visit.number > 0 and not night.is_try {
     draw_guest(edit picture, guest_at(visit.number - 1), leaving_stance(visit))
   }
 
-  for (guest, stance) in reverse line_of(night, now) { draw_guest(edit picture, guest, stance) }
+  for (guest, stance) in reverse line_of(night, clock) { draw_guest(edit picture, guest, stance) }
 }
 
 // The guest who is greeting him, and then those who are waiting. A try's guest is alone, and is
 // there from the start.
-pub fn line_of(night: Night, now: Int) -> List<(Guest, Stance)> {
+pub fn line_of(night: Night, clock: Int) -> List<(Guest, Stance)> {
   visit = night.visit
   if night.is_try { return [(visit.guest(), greeting_stance(visit))] }
   List.filled_by(
     guests_in_view,
-    place => (guest_at(visit.number + place), stance_at(place, visit, now)),
+    place => (guest_at(visit.number + place), stance_at(place, visit, clock)),
   )
 }
 
 // Place 0 is in front of the kappa. Everyone steps up a place when a visit begins.
-fn stance_at(place: Int, visit: Visit, now: Int) -> Stance {
+fn stance_at(place: Int, visit: Visit, clock: Int) -> Stance {
   x = mix(line_x(place + 1), line_x(place), progress(visit.age, walk_time))
-  if visit.age < walk_time { return Stance { x, stride: wave(now + 7 * place, 26) } }
+  if visit.age < walk_time { return Stance { x, stride: wave(clock + 7 * place, 26) } }
   if place > 0 {
-    return Stance { x, lean: 0.04 * wave(now + 50 * place, 190) }
+    return Stance { x, lean: 0.04 * wave(clock + 50 * place, 190) }
   }
 
   greeting_stance(visit)

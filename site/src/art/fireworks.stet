@@ -13,25 +13,25 @@ const colors: List<Color> = [:gold, :pink, :green, :red]
 data Shell { x: Int, y: Int, radius: Int, color: Color, age: Int }
 
 // The shell that was launched `back` launches before the latest.
-fn shell_at(now: Int, back: Int) -> Shell {
-  number = now / launch_gap - back
+fn shell_at(clock: Int, back: Int) -> Shell {
+  number = clock / launch_gap - back
   Shell {
     x: (number * 173).floor_mod(400) - 190,
     y: scatter_in(number, 11, 26, 62),
     radius: scatter_in(number, 12, 26, 48),
     color: colors[number.floor_mod(colors.size)],
-    age: now - number * launch_gap - climb_time,
+    age: clock - number * launch_gap - climb_time,
   }
 }
 
 // The color of the latest burst, which is what glints in the water.
-pub fn glint_at(now: Int) -> Color {
-  shell_at(now, if shell_at(now, 0).age >= 0 { 0 } else { 1 }).color
+pub fn glint_at(clock: Int) -> Color {
+  shell_at(clock, if shell_at(clock, 0).age >= 0 { 0 } else { 1 }).color
 }
 
-pub fn draw_fireworks(edit picture: Picture, now: Int) {
+pub fn draw_fireworks(edit picture: Picture, clock: Int) {
   for back in reverse 0..3 {
-    shell = shell_at(now, back)
+    shell = shell_at(clock, back)
     if shell.age < 0 {
       draw_climb(edit picture, shell)
     } else if shell.age < burn_time {

@@ -15,7 +15,7 @@ import ./scoreboard { draw_scoreboard }
 // The festival has a `clock` of its own, in ticks, since it carries on when the night is over.
 pub fn draw_scene(edit picture: Picture, game: Game, clock: Int) {
   // The drops glint with the same fireworks that are in the sky.
-  claim before draw_fireworks(_, now) { now == clock }
+  claim before draw_fireworks(_, drawn_at) { drawn_at == clock }
   claim before draw_airborne_water(_, _, glint) { glint_at(clock) returned glint }
 
   draw_fireworks(edit picture, clock)
